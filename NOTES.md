@@ -1,0 +1,24 @@
+# Notes
+
+## Open questions
+1. **Is a second usable if both dishes recorded the same source, but not the scheduled one?** SPEC.md
+   says "only when both dishes were tracking the same source". We count it as lost, since the
+   scheduled observation didn't get it. Nor is time outside an observation's schedule ever counted.
+2. **Which file formats do the stations use?** SPEC.md names none, so the program has its own two.
+   VEX or sked schedules and Field System logs have to be converted first.
+3. **When has a late arrival "carried over"?** We say so only when a dish was late for one
+   observation, stayed on it past its scheduled end, and was then late for its next. A dish that gives
+   up on time and is late again has two separate late arrivals.
+4. **Whose cause counts when both stations lose a second for different reasons?** The one that comes
+   first in a fixed order of causes. The report still shows both.
+
+## Rules that must always hold
+1. A second is usable only when both dishes were tracking the observation's source and recording,
+   with no fault, for the whole of that second. Every such scheduled second is usable.
+2. Usable and lost seconds add up to the scheduled seconds, for every pair and in every total.
+3. A second that both stations lost is counted once, under one cause.
+4. Time that a station's log doesn't cover is never usable.
+5. A delay is only called carried over if the dish really was late for its previous observation, and
+   no more carries over than it was late by.
+6. A schedule or a log that can't be understood is refused, with its file and line. No line is
+   skipped, and nothing is guessed.
