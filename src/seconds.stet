@@ -1,0 +1,16 @@
+// Whole seconds of UTC, which is the unit that everything is counted in.
+import time
+
+// Seconds since 1970, in the years 0 to 9999 that a timestamp can name.
+pub type Second = Int where -62_167_219_200 <= it <= 253_402_300_799
+
+// The seconds from `from` up to, but not including, `to`.
+pub data Span { from: Second, to: Second } where from <= to
+
+pub fn Span.size(self) -> Size { @to - @from }
+
+// As in 2027-01-05T17:00:00Z.
+pub fn timestamp(second: Second) -> Text { "{time.Timestamp.of(Moment.from_seconds(second))}" }
+
+expect timestamp(86_461) == "1970-01-02T00:01:01Z"
+expect timestamp(253_402_300_799) == "9999-12-31T23:59:59Z"
