@@ -1,0 +1,34 @@
+// What the schedule and the logs have in common: names, times and the way that a mistake is told.
+import time
+import ./seconds { Second }
+
+// A mistake in an input file. `line` counts from 1.
+pub data Mistake { line: Int, message: Text }
+
+// The name of a station, a source, an observation or a fault. It's one word, and safe to print.
+pub fn read_name(text: Str, kind: Str, line: Int) -> Text {
+  if text.is_empty() { fail Mistake { line, message: "the {kind} has no name" } }
+  if text.chars.any(char => char.is_space() or char.is_unsafe_to_print()) {
+    fail Mistake { line, message: "the {kind}'s name has a space or a control character" }
+  }
+
+  text
+}
+
+// `nanos` is how far into that second the instant is.
+pub data Instant { second: Second, nanos: Int }
+
+Instant is Ordered
+
+pub fn read_instant(text: Str, line: Int) -> Instant {
+  stamp = time.Timestamp.parse(text) catch _ {
+    fail Mistake { line, message: "'{text}' isn't a time like 2027-01-05T17:00:00Z" }
+  }
+
+  (second, nanos) = stamp.to_parts()
+  Instant { second, nanos }
+}
+
+expect read_instant("1970-01-01T02:00:01.25+02:00", 1) == Instant { second: 1, nanos: 250_000_000 }
+expect read_instant("1970-01-01T00:00:01", 7) fails Mistake { line: 7, .. }
+expect read_name("3C\u{1b}273", "source", 7) fails Mistake { line: 7, .. }

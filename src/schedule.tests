@@ -1,0 +1,73 @@
+const header = "observation,source,start,seconds,stations\n"
+
+fn mistake_in(rows: Str) -> Text {
+  _ = read(header + rows) catch e { return "{e.line}: {e.message}" }
+  "none"
+}
+
+test "rows and stations are put in order" {
+  schedule =
+    read(header + "b,OJ287,1970-01-01T00:01:00Z,30,Wz Ht\na,3C84,1970-01-01T00:00:00Z,60,Ht Ho")
+  expect schedule.stations == ["Ho", "Ht", "Wz"]
+  expect schedule.observations == [
+    Observation {
+      name: "a",
+      source: "3C84",
+      span: Span { from: 0, to: 60 },
+      stations: ["Ho", "Ht"],
+    },
+    Observation {
+      name: "b",
+      source: "OJ287",
+      span: Span { from: 60, to: 90 },
+      stations: ["Ht", "Wz"],
+    },
+  ]
+}
+
+test "a spreadsheet's export is read, with its columns in any order" {
+  text = "\u{feff}Stations, Seconds,Start,Source,Observation,Note\r\n"
+    + "Ht Wz, 30 ,1970-01-01 02:00:00+02:00,OJ287,a,\"windy, cold\"\r\n"
+  expect read(text).observations[0].span == Span { from: 0, to: 30 }
+}
+
+test "observations may overlap only if they share no station" {
+  first = "a,X,2027-01-05T17:00:00Z,60,Ht Wz\n"
+  expect mistake_in(first + "b,Y,2027-01-05T17:00:00Z,60,Ho Kk") == "none"
+  expect mistake_in(first + "b,Y,2027-01-05T17:01:00Z,60,Ho Wz") == "none"
+  expect mistake_in(first + "b,Y,2027-01-05T17:00:59Z,60,Ho Wz") == "3: Wz is still in a then"
+  expect mistake_in(first + "b,Y,2027-01-05T17:00:00Z,60,Ho Wz") == "3: Wz is still in a then"
+  expect mistake_in(first + "b,Y,2027-01-05T16:00:00Z,3601,Ho Wz") == "2: Wz is still in b then"
+}
+
+test "each mistake is refused, with its line" {
+  start = "2027-01-05T17:00:00Z"
+  expect read("") fails Mistake { line: 1, .. }
+  expect read("observation,source\n") fails Mistake {
+    message: "the header has no column 'start'",
+    ..,
+  }
+
+  expect mistake_in("") == "1: the schedule has no observations"
+  expect mistake_in("a,X,{start},60").starts_with("2: ")
+  expect mistake_in("a,,{start},60,Ht Wz") == "2: the source has no name"
+  expect mistake_in("a,3C 84,{start},60,Ht Wz")
+    == "2: the source's name has a space or a control character"
+  expect mistake_in("a,X,noon,60,Ht Wz") == "2: 'noon' isn't a time like 2027-01-05T17:00:00Z"
+  expect mistake_in("a,X,2027-01-05T17:00:00.5Z,60,Ht Wz")
+    == "2: the start has to be a whole second"
+  expect mistake_in("a,X,{start},1.5,Ht Wz") == "2: '1.5' isn't a whole number of seconds"
+  expect mistake_in("a,X,{start},0,Ht Wz") == "2: an observation lasts at least a second"
+  expect mistake_in("a,X,{start},9223372036854775807,Ht Wz")
+    == "2: the observation ends after the year 9999"
+  expect mistake_in("a,X,{start},60,Ht") == "2: an observation needs two stations"
+  expect mistake_in("a,X,{start},60,Ht Wz Ht") == "2: Ht is listed twice"
+  expect mistake_in("a,X,{start},60,Ht Wz\n\na,X,{start},60,Ho Kk")
+    == "4: there's already an observation a"
+}
+
+test "a schedule whose totals wouldn't fit is refused" {
+  stations = List.filled_by(9000, i => "s{i}").join(" ")
+  expect mistake_in("a,X,0001-01-01T00:00:00Z,300000000000,{stations}")
+    == "2: the schedule has too many seconds to count"
+}
