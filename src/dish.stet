@@ -1,0 +1,45 @@
+// What a dish was doing during one second.
+
+pub type Pointing = idle | turning(source: Text) | tracking(source: Text)
+
+pub data State {
+  is_logged: Bool = true,
+  pointing: Pointing = :idle,
+  is_recording: Bool = false,
+  has_fault: Bool = false,
+}
+
+pub const unlogged = State { is_logged: false }
+
+pub type Event =
+  | turn(source: Text)
+  | track(source: Text)
+  | idle
+  | record_on
+  | record_off
+  | fault(name: Text)
+  | clear(name: Text)
+  | note
+
+// Returns the state that a second counts as, given the state that it opened with and the events
+// that are stamped in it. An interruption spoils the whole second, even one that's over by the
+// next.
+pub fn whole_second(opening: State, events: [Event]) -> State {
+  var state = opening
+  for event in events {
+    match event {
+      :turn(source) => state.pointing = :turning(source)
+      :track(source) => if not state.is_tracking(source) { state.pointing = :turning(source) }
+      :idle => state.pointing = :idle
+      :record_off => state.is_recording = false
+      :fault(_) => state.has_fault = true
+      :record_on | :clear(_) | :note => {}
+    }
+  }
+
+  state
+}
+
+pub fn State.is_tracking(self, source: Str) -> Bool {
+  @pointing is :tracking(tracked) and tracked == source
+}

@@ -1,0 +1,83 @@
+// Each line starts with its seconds within the first minute of 1970, as in "05.5 idle".
+fn log_of(lines: [Str]) -> Text {
+  "station Ht\n"
+    + lines
+      .map(line => {
+        (stamp, event) = line.cut(' ')
+        "1970-01-01T00:00:{stamp}Z {event else ""}\n"
+      })
+      .join("")
+}
+
+// Draws the first eight seconds. A dish that's recording A without a fault is a #.
+fn picture(lines: [Str]) -> Text {
+  states = read(log_of(lines)).states
+  List.filled_by(8, second => symbol(states.at(second))).join("")
+}
+
+fn symbol(state: State) -> Str {
+  if not state.is_logged { return "?" }
+  if state.has_fault { return "!" }
+  match state.pointing {
+    :idle => "."
+    :turning(_) => ">"
+    :tracking(source) => if source != "A" { "o" } else if state.is_recording { "#" } else { "-" }
+  }
+}
+
+fn mistake_in(text: Str) -> Text {
+  _ = read(text) catch e { return "{e.line}: {e.message}" }
+  "none"
+}
+
+test "a log covers the time from its first entry to its last" {
+  expect picture(["01 note", "02 turn A", "03 track A", "04 record on", "06 note bye"])
+    == "?.>-##??"
+  expect picture(["00.5 track A", "00.5 record on", "06.9 note"]) == "?#####??"
+  expect picture(["03 track A"]) == "????????"
+  expect picture([]) == "????????"
+}
+
+test "a second counts only if all of it was good" {
+  expect picture(["00 turn A", "00 record on", "01.2 track A", "05.8 record off", "08 note"])
+    == ">>###---"
+  expect picture(["00 track A", "00 record on", "03.5 track B", "05 track A", "08 note"])
+    == "###>o###"
+}
+
+test "an interruption spoils its second, however short it is" {
+  on = ["00 record on", "00 track A"]
+  expect picture(on + ["03 fault x", "03 clear x", "08 note"]) == "###!####"
+  expect picture(on + ["03 record off", "03 record on", "08 note"]) == "###-####"
+  expect picture(on + ["03.1 idle", "03.2 track A", "08 note"]) == "###>####"
+  expect picture(on + ["03 track A", "04.5 record on", "08 note"]) == "########"
+}
+
+test "a dish has a fault until every one of them is cleared" {
+  expect picture([
+    "00 note",
+    "01 fault x too warm",
+    "02 fault y",
+    "02 fault x",
+    "03 clear x",
+    "05 clear y",
+    "08 note",
+  ]) == ".!!!!..."
+}
+
+test "comments, blank lines, tabs and Windows line endings are read" {
+  text = "\u{feff}# from Hobart\r\n\r\nstation\tHo\r\n  1970-01-01T00:00:00Z\tidle \r\n"
+  expect read(text).station == "Ho"
+}
+
+test "each mistake is refused, with its line" {
+  expect mistake_in("") == "1: a log has to begin with a line like 'station Ht'"
+  expect mistake_in("\n1970-01-01T00:00:00Z idle").starts_with("2: a log has to begin")
+  expect mistake_in("station Ht\nstation Wz")
+    == "2: 'station' isn't a time like 2027-01-05T17:00:00Z"
+  expect mistake_in(log_of(["01.5 idle", "01.4 idle"]))
+    == "3: the time is earlier than that of line 2"
+  expect mistake_in(log_of(["01 fault x", "02 clear y"])) == "3: there's no open fault y to clear"
+  event = each("", "track", "track 3C 84", "record", "fault", "Idle")
+  expect mistake_in(log_of(["01 {event}"])).starts_with("2: expected turn SOURCE")
+}
