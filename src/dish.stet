@@ -43,3 +43,11 @@ pub fn whole_second(opening: State, events: [Event]) -> State {
 pub fn State.is_tracking(self, source: Str) -> Bool {
   @pointing is :tracking(tracked) and tracked == source
 }
+
+// The source that the dish is turning to or tracking.
+pub fn State.target(self) -> Str? {
+  match @pointing {
+    :idle => none
+    :turning(source) | :tracking(source) => source
+  }
+}

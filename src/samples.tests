@@ -1,0 +1,25 @@
+// Short ways to write the inputs of a test.
+import ./schedule { Observation }
+import ./seconds { Span, timestamp }
+import ./station_log { StationLog }
+
+// Reads a log whose times are seconds since 1970, as in "0 turn A; 5 track A".
+pub fn log_of(station: Str, entries: Str) -> StationLog {
+  var text = "station {station}\n"
+  for entry in entries.split(';') {
+    (second, some(event)) = entry.trim().cut(' ') else panic("an entry has a time and an event")
+    text.add("{timestamp(second.to_int() else panic("a time is a number"))} {event}\n")
+  }
+
+  station_log.read(text)
+}
+
+// An observation by Ht and Wz, which is named after its source.
+pub fn observation_of(source: Str, from: Int, to: Int) -> Observation {
+  Observation {
+    name: source.lower_ascii(),
+    source,
+    span: Span { from, to },
+    stations: ["Ht", "Wz"],
+  }
+}
