@@ -1,7 +1,7 @@
 // Follows one station through its observations, and says why it lost each second that it lost.
 import ./dish { State }
 import ./schedule { Observation }
-import ./seconds { Second }
+import ./seconds { Second, Span }
 import ./timeline { Timeline }
 
 // If several causes apply to a second, the first of them in this table is the one that counts.
@@ -10,44 +10,102 @@ pub table Cause | label: Str {
   fault         | "fault"
   idle          | "idle"
   off_source    | "off source"
+  carried_over  | "carried over"
   late          | "late"
   not_recording | "not recording"
 }
 
+// A delay that one observation left to the next.
+pub data CarryOver {
+  seconds: Size,   // The dish's lateness is carried over in this many seconds from the start.
+  from: Text,      // The station's previous observation.
+  began_at: Text,  // The first of the observations that have passed this delay on.
+}
+
 // One station's part in one observation. A second with no cause is one that the station got.
-pub data Visit { causes: Timeline<Cause?> }
+pub data Visit { causes: Timeline<Cause?>, carry_over: CarryOver? }
+
+data LateArrival { name: Text, source: Text, span: Span, began_at: Text }
 
 pub type Follower {
   states: Timeline<State>,
   // The sources that the dish may still be busy with: that of its previous observation, and those
   // of the ones before if it hadn't got past them by then.
   backlog: Set<Text> = Set(),
+  previous: LateArrival? = none,  // This is none unless it was late for its previous observation.
 }
 
 pub fn Follower.new(take states: Timeline<State>) -> Follower { Follower { states } }
 
 // Call this for each of the station's observations, in order.
 pub fn Follower.attend(edit self, observation: Observation) -> Visit {
-  causes = @causes_during(observation)
+  is_late = @is_late_for(observation)
+  carry_over = if is_late { @carry_over(observation) } else { none }
+  causes = @causes_during(observation, carry_over?.seconds else 0)
   @extend_backlog(observation)
-  Visit { causes }
+  @previous = if is_late {
+    LateArrival {
+      name: observation.name,
+      source: observation.source,
+      span: observation.span,
+      began_at: carry_over?.began_at else observation.name,
+    }
+  } else {
+    none
+  }
+
+  Visit { causes, carry_over }
 }
 
-fn Follower.causes_during(self, observation: Observation) -> Timeline<Cause?> {
+// This looks only at where the dish pointed, so a delay that a fault hides can still carry over.
+fn Follower.is_late_for(self, observation: Observation) -> Bool {
+  approach = Span { from: observation.span.from, to: @arrival(observation) }
+  @states.first_second(approach, state => @is_behind(state, observation.source)) < approach.to
+}
+
+// A dish that was late for its previous observation passes on the time for which it stayed past
+// that one's end, but no more than it was late by.
+fn Follower.carry_over(self, observation: Observation) -> CarryOver? {
+  previous = try @previous
+  source = observation.source
+
+  // If it caught up or stood idle between the two, the old delay is over.
+  gap = Span { from: previous.span.to, to: observation.span.from }
+  if @states.first_second(gap, state => not @is_behind(state, source)) < gap.to { return none }
+
+  set_off = @states.first_second(
+    Span { from: previous.span.to, to: observation.span.to },
+    state => not @is_held_up(state, source),
+  )
+  reached = @states.first_second(
+    Span { from: previous.span.from, to: set_off },
+    state => state.is_tracking(previous.source),
+  )
+  seconds = min(set_off - previous.span.to, reached - previous.span.from)
+  if seconds == 0 { return none }
+  CarryOver { seconds, from: previous.name, began_at: previous.began_at }
+}
+
+fn Follower.causes_during(self, observation: Observation, carried: Size) -> Timeline<Cause?> {
   span = observation.span
   arrival = @arrival(observation)
+  carried_until = min(span.from + carried, span.to)
   var causes = Timeline.new<Cause?>(none), second = span.from
   while second < span.to {
     state = @states.at(second)
     is_late = second < arrival and @is_behind(state, observation.source)
-    causes.set_from(
-      second,
-      cause_of(state, observation.source, if is_late { :late } else { :off_source }),
-    )
-    second = @states.next_change(second, span.to)
+    is_carried = second < carried_until
+    causes.set_from(second, cause_of(state, observation.source, reason_away(is_late, is_carried)))
+    second = @states.next_change(second, if is_carried { carried_until } else { span.to })
   }
 
   causes
+}
+
+table reason_away(is_late: Bool, is_carried: Bool) -> Cause {
+  false | _     => :off_source
+  true  | true  => :carried_over
+  true  | false => :late
 }
 
 // `if_away` is the cause to give if the dish is moving, or is tracking some other source.

@@ -5,6 +5,7 @@ table symbol(cause: Cause) -> Str {
   :fault         => "!"
   :idle          => "."
   :off_source    => "o"
+  :carried_over  => "C"
   :late          => "L"
   :not_recording => "-"
 }
@@ -48,4 +49,52 @@ test "a dish that's still on its previous source is late" {
 test "a fault comes before any other cause" {
   expect picture("A", "0 fault x; 11 turn A; 12 track A; 13 record on; 14 clear x; 99 note")
     == "!!!!##"
+}
+
+test "a dish that's late and stays on passes its delay to the next observation" {
+  expect picture("A B", "0 record on; 0 turn A; 13 track A; 18 turn B; 25 track B; 99 note")
+    == "LLL### CCLLL#"
+}
+
+test "no more carries over than the dish was late by" {
+  expect picture("A B", "0 record on; 0 turn A; 11 track A; 22 turn B; 25 track B; 99 note")
+    == "L##### CLLLL#"
+}
+
+test "a dish that leaves on time passes nothing on" {
+  expect picture("A B", "0 record on; 0 turn A; 13 track A; 16 turn B; 22 track B; 99 note")
+    == "LLL### LL####"
+  expect picture("A B A", "0 record on; 0 turn A; 16 turn B; 26 turn A; 32 track A; 99 note")
+    == "LLLLLL LLLLLL LL####"
+}
+
+test "a dish that caught up or stood idle passes nothing on" {
+  late = "0 record on; 0 turn A; 13 track A"
+  expect picture("A B", "{late}; 17 turn B; 18 track B; 19 turn B; 22 track B; 99 note")
+    == "LLL### LL####"
+  expect picture("A B", "{late}; 18 idle; 19 turn B; 22 track B; 99 note") == "LLL### LL####"
+}
+
+test "one long turn carries over through every observation that it spans" {
+  expect picture("A B C", "0 record on; 0 turn A; 32 turn C; 34 track C; 99 note")
+    == "LLLLLL CCCCCC CCCC##"
+  expect picture("A A", "0 record on; 0 turn A; 22 track A; 99 note") == "LLLLLL CC####"
+}
+
+test "a delay that a fault hides still carries over" {
+  expect picture(
+    "A B",
+    "0 record on; 0 turn A; 9 fault drive; 13 clear drive; 13 track A; 19 turn B; 22 track B; 99 note",
+  ) == "!!!### CC####"
+}
+
+test "a chain of delays is traced to where it began" {
+  entries = "0 turn A; 13 track A; 19 turn B; 23 track B; 28 turn C; 32 track C; 36 turn D; 99 note"
+  var follower = Follower.new(log_of("Ht", entries).states)
+  expect follower.attend(observation_of("A", 10, 16)).carry_over is none
+  expect follower.attend(observation_of("B", 20, 26)).carry_over
+    == CarryOver { seconds: 3, from: "a", began_at: "a" }
+  expect follower.attend(observation_of("C", 30, 36)).carry_over
+    == CarryOver { seconds: 2, from: "b", began_at: "a" }
+  expect follower.attend(observation_of("D", 40, 46)).carry_over is none
 }
