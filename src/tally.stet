@@ -1,0 +1,43 @@
+// Counts of scheduled seconds, by what became of them.
+import ./visit { Cause }
+
+pub type Tally {
+  pub readonly scheduled: Int = 0,
+  pub readonly usable: Int = 0,
+  lost_by_cause: [Int; Cause.all.size] = [0; Cause.all.size],
+}
+
+pub fn Tally.new() -> Tally { Tally {} }
+
+// Counts `seconds` more, which are usable if they have no cause.
+pub fn Tally.count(edit self, cause: Cause?, seconds: Size) {
+  @scheduled += seconds
+  if cause is some(reason) { @lost_by_cause[Int(reason)] += seconds } else { @usable += seconds }
+}
+
+pub fn Tally.add(edit self, other: Tally) {
+  @scheduled += other.scheduled
+  @usable += other.usable
+  for i in 0..Cause.all.size { @lost_by_cause[i] += other.lost_by_cause[i] }
+}
+
+pub fn Tally.lost_to(self, cause: Cause) -> Int { @lost_by_cause[Int(cause)] }
+
+pub fn Tally.lost(self) -> Int { @lost_by_cause.sum() }
+
+// The cause that cost the most seconds. A tie goes to the one that comes first.
+pub fn Tally.main_cause(self) -> Cause? {
+  if @lost() == 0 { return none }
+  try Cause.all.min_by(cause => -@lost_to(cause))
+}
+
+test "the main cause is the largest, or the first of a tie" {
+  var tally = Tally.new()
+  tally.count(none, 9)
+  expect tally.main_cause() is none
+  tally.count(:late, 2)
+  tally.count(:fault, 1)
+  expect tally.main_cause() == :late
+  tally.count(:fault, 1)
+  expect tally.main_cause() == :fault
+}
