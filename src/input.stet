@@ -5,6 +5,13 @@ import ./seconds { Second }
 // A mistake in an input file. `line` counts from 1.
 pub data Mistake { line: Int, message: Text }
 
+pub fn decode(bytes: [u8]) -> Text {
+  if bytes.utf8() is some(text) { return text }
+  index = bytes.split('\n').list().find_where(line => line.utf8() is none)
+    else panic("lines of UTF-8 join up to UTF-8")
+  fail Mistake { line: index + 1, message: "the line isn't UTF-8" }
+}
+
 // The name of a station, a source, an observation or a fault. It's one word, and safe to print.
 pub fn read_name(text: Str, kind: Str, line: Int) -> Text {
   if text.is_empty() { fail Mistake { line, message: "the {kind} has no name" } }
@@ -32,3 +39,4 @@ pub fn read_instant(text: Str, line: Int) -> Instant {
 expect read_instant("1970-01-01T02:00:01.25+02:00", 1) == Instant { second: 1, nanos: 250_000_000 }
 expect read_instant("1970-01-01T00:00:01", 7) fails Mistake { line: 7, .. }
 expect read_name("3C\u{1b}273", "source", 7) fails Mistake { line: 7, .. }
+expect decode([10, 10, 0xff, 10]) fails Mistake { line: 3, .. }

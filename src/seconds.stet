@@ -12,5 +12,9 @@ pub fn Span.size(self) -> Size { @to - @from }
 // As in 2027-01-05T17:00:00Z.
 pub fn timestamp(second: Second) -> Text { "{time.Timestamp.of(Moment.from_seconds(second))}" }
 
+// As in 17:00:00.
+pub fn time_of_day(second: Second) -> Text { timestamp(second)[11..19] }
+
+expect time_of_day(-1) == "23:59:59"
 expect timestamp(86_461) == "1970-01-02T00:01:01Z"
 expect timestamp(253_402_300_799) == "9999-12-31T23:59:59Z"
