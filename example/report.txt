@@ -36,3 +36,28 @@ Observation 003: 0454-234 at 2027-01-05T17:03:00Z for 60 s
 Observation 004: OJ287 at 2027-01-05T17:05:00Z for 40 s
   Ht/Yg: 40 s usable, 0 s lost
 
+Pairs with nothing usable
+  cause          observation  pairs
+  not recording  003          Ho/Ht Ho/Yg
+
+Seconds by pair
+  pair   scheduled  usable  share  lost  fault  carried over  late  not recording
+  Ho/Ht        180      65  36.1%   115     20            30    15             50
+  Ho/Yg        180     100  55.5%    80     20             0     0             60
+  Ht/Yg        220     165  75.0%    55      0            30    25              0
+
+Seconds that pairs lost, by station
+  station         lost  fault  carried over  late  not recording
+  Ho               140     30             0     0            110
+  Ht                90      0            50    40              0
+  both of a pair    20     10            10     0              0
+
+Losses by cause
+  cause          seconds  pairs lost  pairs cut short
+  fault               40           0                2
+  carried over        60           0                3
+  late                40           0                1
+  not recording      110           2                0
+
+Pairs: 10 scheduled, 2 complete, 6 cut short, 2 lost
+Seconds: 580 scheduled, 330 usable (56.8%), 250 lost

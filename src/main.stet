@@ -10,12 +10,14 @@ import ./report
 import ./schedule { Schedule }
 import ./session { Session }
 import ./station_log
+import ./summary { Summary }
 import ./timeline { Timeline }
 
 // Finds when each pair of dishes was really recording the same source, and why the rest was lost.
 data Options {
   schedule: cli.File,  // a CSV file with the columns observation, source, start, seconds, stations
   logs: LogFiles,      // one log for each station
+  summary: Bool,       // print only the totals, and not each observation
 }
 
 type LogFiles = List<cli.File> where it.size > 0, "name at least one log"
@@ -66,11 +68,15 @@ fn run(options: Options) {
     io.print_error("samestar: warning: there's no log of {station}, so all its pairs are lost")
   }
 
-  var session = Session.new(plan.stations, logs)
+  var session = Session.new(plan.stations, logs), summary = Summary.new()
   io.with_stdout(print => {
     for observation in plan.observations {
-      print(report.describe(observation, session.rebuild(observation)))
+      rebuilt = session.rebuild(observation)
+      summary.add(observation, rebuilt)
+      if not options.summary { print(report.describe(observation, rebuilt)) }
     }
+
+    print(summary.text())
   })
 }
 

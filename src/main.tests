@@ -30,6 +30,31 @@ test "the example is reported, whatever the order of its logs" with scenarios {
   })
 }
 
+test "--summary leaves out the observations" with scenarios {
+  with_example(() => {
+    summary = run_command("--summary schedule.csv ht.log ho.log yg.log").stdout
+    expect example_report.ends_with("  Ht/Yg: 40 s usable, 0 s lost\n\n{summary}")
+  })
+}
+
+test "a session that lost nothing has no tables of losses" with scenarios {
+  with_example(() => {
+    write_file(
+      "one.csv",
+      "observation,source,start,seconds,stations\n4,OJ287,2027-01-05T17:05:00Z,40,Ht Yg",
+    )
+    expect run_command("--summary one.csv ht.log yg.log").stdout == """
+      Seconds by pair
+        pair   scheduled  usable   share  lost
+        Ht/Yg         40      40  100.0%     0
+
+      Pairs: 1 scheduled, 1 complete, 0 cut short, 0 lost
+      Seconds: 40 scheduled, 40 usable (100.0%), 0 lost
+
+      """
+  })
+}
+
 test "a station with no log gets a warning, and loses its pairs" with scenarios {
   with_example(() => {
     outcome = run_command("schedule.csv ht.log ho.log")
@@ -86,9 +111,14 @@ fn rebuild_all(schedule_file: [u8], log_file: [u8]) {
   plan = schedule.read(input.decode(schedule_file)) catch Mistake(_) { return }
   log = station_log.read(input.decode(log_file)) catch Mistake(_) { return }
   var session = Session.new(plan.stations, Map.of_pairs([(log.station, log.states)]))
+  var summary = Summary.new()
   for observation in plan.observations {
-    _ = report.describe(observation, session.rebuild(observation))
+    rebuilt = session.rebuild(observation)
+    summary.add(observation, rebuilt)
+    _ = report.describe(observation, rebuilt)
   }
+
+  _ = summary.text()
 }
 
 test "damaged input doesn't crash or hang the program" (position: u16, new_byte: u8?) {

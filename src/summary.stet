@@ -1,0 +1,164 @@
+// Adds up a session's observations, and writes out the totals.
+import unicode { Align }
+import ./report { pair_name }
+import ./schedule { Observation }
+import ./session { Pair, Rebuilt }
+import ./tally { Tally }
+import ./visit { Cause }
+
+// The pairs whose largest loss had one cause.
+type Casualties {
+  cut_short: Int = 0,
+  lost: Map<Text, List<Text>> = Map(),  // The names of those with nothing usable, by observation.
+}
+
+fn Casualties.lost_count(self) -> Int { @lost.map((_, pairs) => pairs.size).sum() }
+
+pub type Summary {
+  total: Tally,
+  by_pair: Map<(Text, Text), Tally> = Map(),
+  // Each lost second is in just one of these two.
+  lost_alone: Map<Text, Tally> = Map(),
+  lost_by_both: Tally,
+  complete_pairs: Int = 0,
+  casualties: List<Casualties>,  // One for each cause.
+}
+
+pub fn Summary.new() -> Summary {
+  Summary {
+    total: Tally.new(),
+    lost_by_both: Tally.new(),
+    casualties: Cause.all.map(_ => Casualties {}),
+  }
+}
+
+pub fn Summary.add(edit self, observation: Observation, rebuilt: Rebuilt) {
+  for pair in rebuilt.pairs { @add_pair(observation, pair) }
+}
+
+fn Summary.add_pair(edit self, observation: Observation, pair: Pair) {
+  first = observation.stations[pair.first]
+  second = observation.stations[pair.second]
+  tally = pair.overlap.tally
+  @total.add(tally)
+  @by_pair.get_or_insert((first, second), Tally.new()).add(tally)
+
+  for stretch in pair.overlap.stretches {
+    cause = stretch.cause() else continue
+    if stretch.first is not none and stretch.second is not none {
+      @lost_by_both.count(cause, stretch.span.size())
+    } else {
+      station = if stretch.first is none { second } else { first }
+      @lost_alone.get_or_insert(station, Tally.new()).count(cause, stretch.span.size())
+    }
+  }
+
+  if tally.main_cause() is some(cause) {
+    edit casualties = @casualties[Int(cause)]
+    if tally.usable > 0 {
+      casualties.cut_short += 1
+    } else {
+      casualties.lost.get_or_insert(observation.name, []).push(pair_name(first, second))
+    }
+  } else {
+    @complete_pairs += 1
+  }
+}
+
+pub fn Summary.text(self) -> Text {
+  [@lost_pairs(), @pair_table(), @station_table(), @cause_table(), @headline()]
+    .filter(part => not part.is_empty())
+    .join("\n")
+}
+
+fn Summary.headline(self) -> Text {
+  cut_short = @casualties.sum(casualties => casualties.cut_short)
+  lost = @casualties.sum(casualties => casualties.lost_count())
+  pairs = @complete_pairs + cut_short + lost
+  "Pairs: {pairs} scheduled, {@complete_pairs} complete, {cut_short} cut short, {lost} lost\n"
+    + "Seconds: {@total.scheduled} scheduled, {@total.usable} usable ({usable_share(@total)}), "
+    + "{@total.lost()} lost\n"
+}
+
+// This rounds down, so that 100.0% means that nothing was lost.
+fn usable_share(tally: Tally) -> Text {
+  tenths = tally.usable.mul_div(1000, tally.scheduled, :floor)
+    else panic("an observation has a pair, and lasts at least a second")
+  "{tenths / 10}.{tenths % 10}%"
+}
+
+fn Summary.lost_pairs(self) -> Text {
+  var rows = List<List<Text>>()
+  for cause in Cause.all {
+    for observation, pairs in @casualties[Int(cause)].lost {
+      rows.push([cause.label, observation, pairs.join(" ")])
+    }
+  }
+
+  section("Pairs with nothing usable", ["cause", "observation", "pairs"], [], rows)
+}
+
+fn Summary.pair_table(self) -> Text {
+  rows = @by_pair.entry_list().sorted_by(entry => entry.key).map(entry => {
+    tally = entry.value
+    name = pair_name(entry.key.0, entry.key.1)
+    row: List<Text> = [name, "{tally.scheduled}", "{tally.usable}", usable_share(tally)]
+    row + @loss_cells(tally)
+  })
+
+  headings: List<Text> = ["pair", "scheduled", "usable", "share"]
+  number_section("Seconds by pair", headings + @loss_headings(), rows)
+}
+
+fn Summary.station_table(self) -> Text {
+  var losers = @lost_alone.map((station, tally) => (copy station, tally))
+  losers.sort_by(((station, _)) => station[..])
+  if @lost_by_both.lost() > 0 { losers.push(("both of a pair", @lost_by_both)) }
+  rows = losers.map(((name, tally)) => List.filled(1, name) + @loss_cells(tally))
+  headings: List<Text> = ["station"]
+  number_section("Seconds that pairs lost, by station", headings + @loss_headings(), rows)
+}
+
+fn Summary.cause_table(self) -> Text {
+  var rows = List<List<Text>>()
+  for cause in @causes() {
+    casualties = @casualties[Int(cause)]
+    rows.push([
+      cause.label,
+      "{@total.lost_to(cause)}",
+      "{casualties.lost_count()}",
+      "{casualties.cut_short}",
+    ])
+  }
+
+  number_section("Losses by cause", ["cause", "seconds", "pairs lost", "pairs cut short"], rows)
+}
+
+// Only the causes that cost this session something get a row or a column.
+fn Summary.causes(self) -> List<Cause> { Cause.all.filter(cause => @total.lost_to(cause) > 0) }
+
+fn Summary.loss_headings(self) -> List<Text> {
+  var headings: List<Text> = ["lost"]
+  for cause in @causes() { headings.push(cause.label) }
+  headings
+}
+
+fn Summary.loss_cells(self, tally: Tally) -> List<Text> {
+  var cells: List<Text> = ["{tally.lost()}"]
+  for cause in @causes() { cells.push("{tally.lost_to(cause)}") }
+  cells
+}
+
+// A table in which every column but the first holds numbers.
+fn number_section(title: Str, headings: List<Text>, rows: List<List<Text>>) -> Text {
+  alignments = List.filled_by(headings.size, i => if i == 0 { Align.left } else { Align.right })
+  section(title, headings, alignments, rows)
+}
+
+// A table with no rows is left out.
+fn section(title: Str, headings: List<Text>, alignments: [Align], rows: List<List<Text>>) -> Text {
+  if rows.is_empty() { return "" }
+  var text = "{title}\n"
+  for line in unicode.format_table([headings] + rows, alignments).lines() { text.add("  {line}\n") }
+  text
+}
