@@ -36,6 +36,12 @@ Observation 003: 0454-234 at 2027-01-05T17:03:00Z for 60 s
 Observation 004: OJ287 at 2027-01-05T17:05:00Z for 40 s
   Ht/Yg: 40 s usable, 0 s lost
 
+Seconds that stations lost by arriving late
+  station  observation  late  carried over  from  began at
+  Ht       001            20             0
+  Ht       002             5            20  001   001
+  Ht       003             0            10  002   001
+
 Pairs with nothing usable
   cause          observation  pairs
   not recording  003          Ho/Ht Ho/Yg

@@ -4,7 +4,7 @@ import ./report { pair_name }
 import ./schedule { Observation }
 import ./session { Pair, Rebuilt }
 import ./tally { Tally }
-import ./visit { Cause }
+import ./visit { CarryOver, Cause, Visit }
 
 // The pairs whose largest loss had one cause.
 type Casualties {
@@ -14,6 +14,9 @@ type Casualties {
 
 fn Casualties.lost_count(self) -> Int { @lost.map((_, pairs) => pairs.size).sum() }
 
+// The seconds that one station lost by being late for one observation.
+data Delay { station: Text, observation: Text, own: Int, carried: Int, carry_over: CarryOver? }
+
 pub type Summary {
   total: Tally,
   by_pair: Map<(Text, Text), Tally> = Map(),
@@ -22,6 +25,7 @@ pub type Summary {
   lost_by_both: Tally,
   complete_pairs: Int = 0,
   casualties: List<Casualties>,  // One for each cause.
+  delays: List<Delay> = [],
 }
 
 pub fn Summary.new() -> Summary {
@@ -34,6 +38,16 @@ pub fn Summary.new() -> Summary {
 
 pub fn Summary.add(edit self, observation: Observation, rebuilt: Rebuilt) {
   for pair in rebuilt.pairs { @add_pair(observation, pair) }
+  for index, visit in rebuilt.visits { @add_visit(observation, observation.stations[index], visit) }
+}
+
+fn Summary.add_visit(edit self, observation: Observation, station: Str, visit: Visit) {
+  tally = Tally.of(visit.causes, observation.span)
+  own = tally.lost_to(:late)
+  carried = tally.lost_to(:carried_over)
+  if own + carried == 0 { return }
+  carry_over = if carried > 0 { visit.carry_over } else { none }
+  @delays.push(Delay { station, observation: observation.name, own, carried, carry_over })
 }
 
 fn Summary.add_pair(edit self, observation: Observation, pair: Pair) {
@@ -66,7 +80,7 @@ fn Summary.add_pair(edit self, observation: Observation, pair: Pair) {
 }
 
 pub fn Summary.text(self) -> Text {
-  [@lost_pairs(), @pair_table(), @station_table(), @cause_table(), @headline()]
+  [@late_arrivals(), @lost_pairs(), @pair_table(), @station_table(), @cause_table(), @headline()]
     .filter(part => not part.is_empty())
     .join("\n")
 }
@@ -85,6 +99,22 @@ fn usable_share(tally: Tally) -> Text {
   tenths = tally.usable.mul_div(1000, tally.scheduled, :floor)
     else panic("an observation has a pair, and lasts at least a second")
   "{tenths / 10}.{tenths % 10}%"
+}
+
+fn Summary.late_arrivals(self) -> Text {
+  var rows = List<List<Text>>()
+  for delay in @delays.sorted_by(delay => delay.station[..]) {
+    var row: List<Text> = [delay.station, delay.observation, "{delay.own}", "{delay.carried}"]
+    if delay.carry_over is some(carry) { row.append([carry.from, carry.began_at]) }
+    rows.push(row)
+  }
+
+  section(
+    "Seconds that stations lost by arriving late",
+    ["station", "observation", "late", "carried over", "from", "began at"],
+    [:left, :left, :right, :right],
+    rows,
+  )
 }
 
 fn Summary.lost_pairs(self) -> Text {

@@ -1,4 +1,6 @@
 // Counts of scheduled seconds, by what became of them.
+import ./seconds { Span }
+import ./timeline { Timeline }
 import ./visit { Cause }
 
 pub type Tally {
@@ -8,6 +10,18 @@ pub type Tally {
 }
 
 pub fn Tally.new() -> Tally { Tally {} }
+
+// Counts one station's seconds.
+pub fn Tally.of(causes: Timeline<Cause?>, span: Span) -> Tally {
+  var tally = Tally.new(), from = span.from
+  while from < span.to {
+    to = causes.next_change(from, span.to)
+    tally.count(causes.at(from), to - from)
+    from = to
+  }
+
+  tally
+}
 
 // Counts `seconds` more, which are usable if they have no cause.
 pub fn Tally.count(edit self, cause: Cause?, seconds: Size) {
