@@ -1,0 +1,103 @@
+// A slow model of README.md's rules, which works out each second on its own and calls nothing of
+// the program's. Its times are ticks of half a second.
+
+pub data Line { tick: Int, verb: Text, word: Text }
+pub data Scan { name: Text, source: Text, from: Int, to: Int, stations: List<Text> }
+
+// `target` is empty if the dish is idle.
+data Look {
+  is_logged: Bool = false,
+  target: Text = "",
+  is_tracking: Bool = false,
+  is_recording: Bool = false,
+  has_fault: Bool = false,
+}
+
+// Returns the line on a topic that's in force as the second begins, and then those within it.
+fn in_force(log: [Line], second: Int, is_on_topic: fn(Line) -> Bool) -> List<Line> {
+  lines = log.filter(is_on_topic)
+  opening = lines.last_where(line => line.tick <= 2 * second)
+  var found: List<Line> = [opening else Line { tick: 0, verb: "", word: "" }]
+  found + lines.filter(line => line.tick / 2 == second)
+}
+
+fn look(log: [Line], second: Int) -> Look {
+  if not log.any(line => line.tick <= 2 * second) { return Look {} }
+  if not log.any(line => line.tick >= 2 * second + 2) { return Look {} }
+  moves = in_force(log, second, line => line.verb is "turn" | "track" | "idle")
+  target = moves[moves.size - 1].word
+  Look {
+    is_logged: true,
+    target,
+    is_tracking: moves.all(line => line.verb == "track" and line.word == target),
+    is_recording: in_force(log, second, line => line.verb == "record")
+      .all(line => line.word == "on"),
+    has_fault: ["x", "y"].any(fault => {
+      in_force(log, second, line => line.word == fault).any(line => line.verb == "fault")
+    }),
+  }
+}
+
+// One station's looks, from second 0, and its own observations.
+data Dish { looks: List<Look>, scans: List<Scan> }
+
+fn Dish.is_on(self, n: Int, second: Int) -> Bool {
+  @looks[second].is_tracking and @looks[second].target == @scans[n].source
+}
+
+// Whether the dish may still be busy with `source` when it's due at scan n.
+fn Dish.owes(self, n: Int, source: Str) -> Bool {
+  if n == 0 { return false }
+  before = @scans[n - 1]
+  last = @looks[before.to - 1].target
+  source == before.source or (last != before.source and @owes(n - 1, last) and @owes(n - 1, source))
+}
+
+fn Dish.is_held(self, n: Int, second: Int) -> Bool {
+  not @is_on(n, second) and @owes(n, @looks[second].target)
+}
+
+fn Dish.is_coming(self, n: Int, second: Int) -> Bool {
+  @is_held(n, second) or (not @is_on(n, second) and @looks[second].target == @scans[n].source)
+}
+
+fn Dish.is_late(self, n: Int, second: Int) -> Bool {
+  @is_coming(n, second) and not seconds(@scans[n].from, second).any(each => @is_on(n, each))
+}
+
+// Whether the dish was late for the scan before, and k seconds into this one it's still within both
+// that delay and the time that it stayed on.
+fn Dish.is_carried(self, n: Int, k: Int) -> Bool {
+  if n == 0 { return false }
+  before = @scans[n - 1]
+  seconds(before.from, before.to).any(second => @is_late(n - 1, second))
+    and seconds(before.to, @scans[n].from).all(second => @is_coming(n, second))
+    and seconds(0, k + 1)
+      .all(i => @is_held(n, before.to + i) and not @is_on(n - 1, before.from + i))
+}
+
+// Returns the cause of a station's loss in each second of a scan, or "" if it had none.
+pub fn causes(log: [Line], scans: [Scan], station: Str, scan: Scan) -> List<Text> {
+  dish = Dish {
+    looks: List.filled_by(scan.to, second => look(log, second)),
+    scans: scans.filter(each => each.stations.has(station)),
+  }
+
+  n = dish.scans.find(scan) else panic("the station is in that scan")
+  seconds(scan.from, scan.to).map(second => copy dish.cause(n, second))
+}
+
+fn Dish.cause(self, n: Int, second: Int) -> Str {
+  now = @looks[second]
+  if not now.is_logged { return "no log" }
+  if now.has_fault { return "fault" }
+  if now.target.is_empty() { return "idle" }
+  if @is_on(n, second) {
+    return if now.is_recording { "" } else { "not recording" }
+  }
+
+  if not @is_late(n, second) { return "off source" }
+  if @is_carried(n, second - @scans[n].from) { "carried over" } else { "late" }
+}
+
+fn seconds(from: Int, to: Int) -> List<Int> { List.filled_by(to - from, i => from + i) }
