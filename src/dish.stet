@@ -25,6 +25,7 @@ pub type Event =
 // that are stamped in it. An interruption spoils the whole second, even one that's over by the
 // next.
 pub fn whole_second(opening: State, events: [Event]) -> State {
+  if not opening.is_logged { return unlogged }
   var state = opening
   for event in events {
     match event {

@@ -81,3 +81,8 @@ test "each mistake is refused, with its line" {
   event = each("", "track", "track 3C 84", "record", "fault", "Idle")
   expect mistake_in(log_of(["01 {event}"])).starts_with("2: expected turn SOURCE")
 }
+
+// Otherwise the dish would seem to be turning then, and so to have a delay to pass on.
+test "nothing is known of a second that the log begins partway through" {
+  expect read(log_of(["00.5 track A", "08 note"])).states.at(0) == dish.unlogged
+}
