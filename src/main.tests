@@ -1,6 +1,9 @@
 // These tests run the real main on a simulated machine.
+import random
 import tasks
 import server/scenarios { CommandResult, run_command, start_command, write_file }
+import ./model_report
+import ./sessions
 
 const example_schedule: [u8] = embed "../example/schedule.csv"
 const ht_log: [u8] = embed "../example/ht.log"
@@ -125,5 +128,20 @@ test "damaged input doesn't crash or hang the program" (position: u16, new_byte:
   tasks.isolated(limits: tasks.Limits { cpu: :total(1s), memory: 1 << 28 }, () => {
     rebuild_all(damaged(example_schedule, position, new_byte), ht_log)
     rebuild_all(example_schedule, damaged(ho_log, position, new_byte))
+  })
+}
+
+test "the report is the one that the model expects" (seed: u64) with scenarios {
+  var rng = random.new(seed)
+  scans = sessions.make_scans(edit rng)
+  stations = sessions.stations.filter(name => scans.any(scan => scan.stations.has(name)))
+  logs = Map.of(stations, name => (copy name, sessions.make_log(edit rng, scans, name)))
+  scenarios.run(main, autostart: false, () => {
+    write_file("plan", sessions.schedule_file(scans))
+    for name, log in logs { write_file(name, sessions.log_file(name, log)) }
+    outcome = run_command("plan {stations.join(" ")}")
+    expect (outcome.exit_code, outcome.stderr) == (0, "")
+    printed = outcome.stdout.lines().map(line => line.words().list().join(" ") + "\n").join("")
+    for passage in model_report.passages(scans, logs) { expect printed.contains(passage) }
   })
 }
