@@ -1,0 +1,51 @@
+#!/bin/sh
+# Runs sessions of a real campaign's size through the built program, $PROGRAM.
+set -eu
+
+# 30 stations observe for 3 days, or for DAYS, with 30 s on a source in every minute. Station s0 is
+# 10 s late for the first observation of each ten. It stays on, and is 10 s late for the second too.
+days=${DAYS:-3}
+awk -v count=$((days * 1440)) '
+function stamp(t) {
+  return sprintf("2027-01-%02dT%02d:%02d:%02dZ", 1 + int(t / 86400), int(t / 3600) % 24, int(t / 60) % 60, t % 60)
+}
+BEGIN {
+  for (s = 0; s < 30; s++) stations = stations " s" s
+  print "observation,source,start,seconds,stations" > "schedule.csv"
+  for (n = 0; n < count; n++) print n ",q" n % 97 "," stamp(60 * n + 60) ",30," stations > "schedule.csv"
+  for (s = 0; s < 30; s++) {
+    file = "s" s ".log"
+    print "station s" s > file
+    for (n = 0; n < count; n++) {
+      start = 60 * n + 60
+      print stamp(start - (s == 0 && n % 10 == 1 ? 20 : 30)) " turn q" n % 97 > file
+      is_late = s == 0 && n % 10 < 2
+      if (!is_late) print stamp(start - 5) " track q" n % 97 > file
+      print stamp(start) " record on" > file
+      if (is_late) print stamp(start + 10) " track q" n % 97 > file
+      print stamp(start + 30) " record off" > file
+    }
+    close(file)
+  }
+}'
+
+expect_line() {
+  grep -qE -- "$1" out || { echo "expected '$1', but the report ends: $(tail -n 8 out)"; exit 1; }
+}
+
+"$PROGRAM" schedule.csv s*.log > out
+pairs=$((days * 1440 * 435))
+late=$((days * 144 * 29))
+expect_line "^Pairs: $pairs scheduled, $((pairs - 2 * late)) complete, $((2 * late)) cut short, 0 lost"
+expect_line "^Seconds: $((30 * pairs)) scheduled, $((30 * pairs - 20 * late)) usable"
+expect_line "^  late +$((10 * late)) +0 +$late$"
+expect_line "^  carried over +$((10 * late)) +0 +$late$"
+
+# The work doesn't depend on how long an observation is.
+printf 'observation,source,start,seconds,stations\nall,Q,0001-01-01T00:00:00Z,300000000000,a b\n' > long.csv
+for station in a b; do
+  printf 'station %s\n' $station > $station.log
+  printf '%s\n' '0000-01-01T00:00:00Z track Q' '0001-01-01T00:00:01Z record on' '9999-12-31T23:59:59Z note' >> $station.log
+done
+"$PROGRAM" long.csv a.log b.log > out
+expect_line '^Seconds: 300000000000 scheduled, 299999999999 usable \(99.9%\), 1 lost'
