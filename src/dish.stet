@@ -21,10 +21,29 @@ pub type Event =
   | clear(name: Text)
   | note
 
+// SPEC.md's rule for one dish.
+pub spec fn State.is_observing(self, source: Str) -> Bool {
+  @is_logged
+    and @pointing is :tracking(tracked)
+    and tracked == source
+    and @is_recording
+    and not @has_fault
+}
+
+spec fn interrupts(event: Event, source: Str) -> Bool {
+  event is :turn(_) | :idle | :record_off | :fault(_)
+    or (event is :track(other) and other != source)
+}
+
 // Returns the state that a second counts as, given the state that it opened with and the events
 // that are stamped in it. An interruption spoils the whole second, even one that's over by the
 // next.
 pub fn whole_second(opening: State, events: [Event]) -> State {
+  claim every source: Text {
+    result.is_observing(source)
+      == (opening.is_observing(source) and events.all(event => not interrupts(event, source)))
+  }
+
   if not opening.is_logged { return unlogged }
   var state = opening
   for event in events {

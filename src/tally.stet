@@ -8,6 +8,8 @@ pub type Tally {
   pub readonly usable: Int = 0,
   lost_by_cause: [Int; Cause.all.size] = [0; Cause.all.size],
 }
+  claim @usable + @lost_by_cause.sum() == @scheduled
+  claim @usable >= 0 and every seconds in @lost_by_cause { seconds >= 0 }
 
 pub fn Tally.new() -> Tally { Tally {} }
 
@@ -25,11 +27,23 @@ pub fn Tally.of(causes: Timeline<Cause?>, span: Span) -> Tally {
 
 // Counts `seconds` more, which are usable if they have no cause.
 pub fn Tally.count(edit self, cause: Cause?, seconds: Size) {
+  claim @scheduled == old @scheduled + seconds
+  claim @usable == old @usable + if cause is none { seconds } else { 0 }
+  claim every each: Cause {
+    @lost_to(each) == (old self).lost_to(each) + if cause == each { seconds } else { 0 }
+  }
+
   @scheduled += seconds
   if cause is some(reason) { @lost_by_cause[Int(reason)] += seconds } else { @usable += seconds }
 }
 
 pub fn Tally.add(edit self, other: Tally) {
+  claim @scheduled == old @scheduled + other.scheduled
+  claim @usable == old @usable + other.usable
+  claim every cause: Cause {
+    @lost_to(cause) == (old self).lost_to(cause) + other.lost_to(cause)
+  }
+
   @scheduled += other.scheduled
   @usable += other.usable
   for i in 0..Cause.all.size { @lost_by_cause[i] += other.lost_by_cause[i] }
@@ -37,7 +51,11 @@ pub fn Tally.add(edit self, other: Tally) {
 
 pub fn Tally.lost_to(self, cause: Cause) -> Int { @lost_by_cause[Int(cause)] }
 
-pub fn Tally.lost(self) -> Int { @lost_by_cause.sum() }
+pub fn Tally.lost(self) -> Int {
+  claim @usable + result == @scheduled
+
+  @lost_by_cause.sum()
+}
 
 // The cause that cost the most seconds. A tie goes to the one that comes first.
 pub fn Tally.main_cause(self) -> Cause? {
