@@ -25,10 +25,21 @@ pub data CarryOver {
 // One station's part in one observation. A second with no cause is one that the station got.
 pub data Visit { causes: Timeline<Cause?>, carry_over: CarryOver? }
 
+// Whether the seconds with no cause are just those in which the dish was observing the source.
+pub spec fn is_faithful(
+  causes: Timeline<Cause?>,
+  states: Timeline<State>,
+  observation: Observation,
+) -> Bool {
+  every second in observation.span.from..observation.span.to {
+    (causes.at(second) is none) == states.at(second).is_observing(observation.source)
+  }
+}
+
 data LateArrival { name: Text, source: Text, span: Span, began_at: Text }
 
 pub type Follower {
-  states: Timeline<State>,
+  pub readonly states: Timeline<State>,
   // The sources that the dish may still be busy with: that of its previous observation, and those
   // of the ones before if it hadn't got past them by then.
   backlog: Set<Text> = Set(),
@@ -39,6 +50,9 @@ pub fn Follower.new(take states: Timeline<State>) -> Follower { Follower { state
 
 // Call this for each of the station's observations, in order.
 pub fn Follower.attend(edit self, observation: Observation) -> Visit {
+  claim identical(@states, old @states)
+  claim is_faithful(result.causes, @states, observation)
+
   is_late = @is_late_for(observation)
   carry_over = if is_late { @carry_over(observation) } else { none }
   causes = @causes_during(observation, carry_over?.seconds else 0)
@@ -87,11 +101,18 @@ fn Follower.carry_over(self, observation: Observation) -> CarryOver? {
 }
 
 fn Follower.causes_during(self, observation: Observation, carried: Size) -> Timeline<Cause?> {
+  claim is_faithful(result, @states, observation)
+
   span = observation.span
   arrival = @arrival(observation)
   carried_until = min(span.from + carried, span.to)
   var causes = Timeline.new<Cause?>(none), second = span.from
   while second < span.to {
+    invariant span.from <= second <= span.to
+    invariant every done in span.from..second {
+      (causes.at(done) is none) == @states.at(done).is_observing(observation.source)
+    }
+
     state = @states.at(second)
     is_late = second < arrival and @is_behind(state, observation.source)
     is_carried = second < carried_until
