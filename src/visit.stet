@@ -46,12 +46,38 @@ pub type Follower {
   previous: LateArrival? = none,  // This is none unless it was late for its previous observation.
 }
 
-pub fn Follower.new(take states: Timeline<State>) -> Follower { Follower { states } }
+pub fn Follower.new(take states: Timeline<State>) -> Follower {
+  claim identical(result.states, old states) and result.previous is none
+
+  Follower { states }
+}
+
+// Whether the dish wasn't tracking an observation's source for this many seconds from its start.
+spec fn Follower.has_missed(self, late: LateArrival, seconds: Int) -> Bool {
+  every second: Second {
+    if late.span.from <= second < late.span.from + seconds {
+      not @states.at(second).is_tracking(late.source)
+    }
+  }
+}
 
 // Call this for each of the station's observations, in order.
 pub fn Follower.attend(edit self, observation: Observation) -> Visit {
   claim identical(@states, old @states)
   claim is_faithful(result.causes, @states, observation)
+
+  // The nth second can only be carried over if the dish missed the first n of its previous
+  // observation.
+  claim every second in observation.span.from..observation.span.to {
+    if result.causes.at(second) == :carried_over {
+      (old @previous) is some(previous)
+        and @has_missed(previous, second + 1 - observation.span.from)
+    }
+  }
+
+  claim if @previous is some(previous) {
+    previous.source == observation.source and previous.span == observation.span
+  }
 
   is_late = @is_late_for(observation)
   carry_over = if is_late { @carry_over(observation) } else { none }
@@ -80,6 +106,10 @@ fn Follower.is_late_for(self, observation: Observation) -> Bool {
 // A dish that was late for its previous observation passes on the time for which it stayed past
 // that one's end, but no more than it was late by.
 fn Follower.carry_over(self, observation: Observation) -> CarryOver? {
+  claim if result is some(carry) {
+    @previous is some(previous) and @has_missed(previous, carry.seconds)
+  }
+
   previous = try @previous
   source = observation.source
 
@@ -102,6 +132,9 @@ fn Follower.carry_over(self, observation: Observation) -> CarryOver? {
 
 fn Follower.causes_during(self, observation: Observation, carried: Size) -> Timeline<Cause?> {
   claim is_faithful(result, @states, observation)
+  claim every second in observation.span.from..observation.span.to {
+    if result.at(second) == :carried_over { second < observation.span.from + carried }
+  }
 
   span = observation.span
   arrival = @arrival(observation)
@@ -111,6 +144,10 @@ fn Follower.causes_during(self, observation: Observation, carried: Size) -> Time
     invariant span.from <= second <= span.to
     invariant every done in span.from..second {
       (causes.at(done) is none) == @states.at(done).is_observing(observation.source)
+    }
+
+    invariant every done in span.from..second {
+      if causes.at(done) == :carried_over { done < carried_until }
     }
 
     state = @states.at(second)
