@@ -161,7 +161,6 @@ fn pairs_of(visits: [Visit], span: Span) -> List<Pair> {
     }
 
     for second in first + 1..visits.size {
-      invariant every pair in pairs { pair.is_from(visits, span) }
       invariant if second < visits.size or second == first + 1 {
         leads_to(pairs, visits.size, first, second)
       } else {

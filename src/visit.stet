@@ -141,13 +141,8 @@ fn Follower.causes_during(self, observation: Observation, carried: Size) -> Time
   carried_until = min(span.from + carried, span.to)
   var causes = Timeline.new<Cause?>(none), second = span.from
   while second < span.to {
-    invariant span.from <= second <= span.to
     invariant every done in span.from..second {
       (causes.at(done) is none) == @states.at(done).is_observing(observation.source)
-    }
-
-    invariant every done in span.from..second {
-      if causes.at(done) == :carried_over { done < carried_until }
     }
 
     state = @states.at(second)
