@@ -22,3 +22,21 @@
    no more carries over than it was late by.
 6. A schedule or a log that can't be understood is refused, with its file and line. No line is
    skipped, and nothing is guessed.
+
+## Other rules
+- A `turn`, `idle`, `record off` or `fault` spoils the second that it's stamped in, even if it's undone
+  at the same time.
+- Names are single words, and are compared exactly, so `Ht` and `HT` differ.
+- All of an observation's stations are scheduled for the same seconds, which start on a whole second.
+- A scheduled station with no log gets a warning, and its pairs are lost to "no log".
+- These are refused: a log of a station that isn't scheduled, a second log of one station, an entry
+  that's earlier than the one before it, and clearing a fault that isn't open.
+- So are a schedule with no observations, two observations with one name, an observation with fewer
+  than two stations or with one listed twice, and a station that's in two observations at once.
+- One `clear` ends a fault, however many times it was logged.
+- An earlier source keeps a dish "late", and not "off source", only if it's that of its previous
+  observation, or of one before that which the dish hadn't got past by the previous one's end.
+- Lateness during a fault counts as the fault, but the delay can still carry over.
+- If two causes cost a pair equally, it's counted under the one that's first in README.md's table.
+- Shares are rounded down, so 100.0% means that nothing was lost.
+- A leap second is read as the second after it.
