@@ -31,6 +31,7 @@
 - A scheduled station with no log gets a warning, and its pairs are lost to "no log".
 - These are refused: a log of a station that isn't scheduled, a second log of one station, an entry
   that's earlier than the one before it, and clearing a fault that isn't open.
+- So is a log with a lone CR, or any other line break but LF or CR LF, inside a line, even a comment.
 - So are a schedule with no observations, two observations with one name, an observation with fewer
   than two stations or with one listed twice, and a station that's in two observations at once.
 - One `clear` ends a fault, however many times it was logged.

@@ -12,6 +12,12 @@ pub fn read(text: Str) -> StationLog {
   for index, whole_line in text.trim_prefix("\u{feff}").lines() {
     line = index + 1
     content = whole_line.trim()
+
+    // Otherwise an entry that follows such a break would pass for part of a note or a comment.
+    if content.chars.any(is_line_break) {
+      fail Mistake { line, message: "the line has a break in it that isn't LF or CR LF" }
+    }
+
     if content.is_empty() or content.starts_with("#") { continue }
     words = content.words().list()
     if station is none {
@@ -35,6 +41,11 @@ pub fn read(text: Str) -> StationLog {
 }
 
 const no_station = "a log has to begin with a line like 'station Ht'"
+
+// The characters besides LF at which an editor or a terminal may start a new line.
+fn is_line_break(char: Char) -> Bool {
+  char is '\r' | '\u{b}' | '\u{c}' | '\u{85}' | '\u{2028}' | '\u{2029}'
+}
 
 fn read_event(words: [Str], line: Int) -> Event {
   match words {

@@ -86,3 +86,16 @@ test "each mistake is refused, with its line" {
 test "nothing is known of a second that the log begins partway through" {
   expect read(log_of(["00.5 track A", "08 note"])).states.at(0) == dish.unlogged
 }
+
+test "an entry can't hide behind an odd line break" {
+  stamp = "1970-01-01T00:00:01Z"
+  before: Text = each("# hello", "{stamp} note", "{stamp} fault x", "{stamp} clear x done")
+  line_break = each("\r", "\u{b}", "\u{c}", "\u{85}", "\u{2028}", "\u{2029}")
+  expect mistake_in(log_of(["00 fault x"]) + "{before}{line_break}{stamp} fault y\n")
+    == "3: the line has a break in it that isn't LF or CR LF"
+}
+
+test "a stray CR at either end of a line hides nothing, and is let through" {
+  plain = log_of(["00 note", "01 fault x", "08 note"])
+  expect read(plain.replace("\n", each("\r\r\n", "\n\r"))).states == read(plain).states
+}
