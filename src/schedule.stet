@@ -44,7 +44,7 @@ fn read_rows(text: Str) -> List<Row> {
   reader.rename_columns(name => name.trim().lower_ascii())
   for column in columns {
     if not reader.names.has(column) {
-      fail Mistake { line: 1, message: "the header has no column '{column}'" }
+      fail Mistake { line: reader.line, message: "the header has no column '{column}'" }
     }
   }
 

@@ -43,6 +43,7 @@ test "observations may overlap only if they share no station" {
 test "each mistake is refused, with its line" {
   start = "2027-01-05T17:00:00Z"
   expect read("") fails Mistake { line: 1, .. }
+  expect read("\n\nobservation,source\n") fails Mistake { line: 3, .. }
   expect read("observation,source\n") fails Mistake {
     message: "the header has no column 'start'",
     ..,
@@ -50,6 +51,8 @@ test "each mistake is refused, with its line" {
 
   expect mistake_in("") == "1: the schedule has no observations"
   expect mistake_in("a,X,{start},60").starts_with("2: ")
+  expect mistake_in("a,X,{start},60,Ht Wz\rb,X,{start},60,Ho Kk")
+    == "2: a CR isn't followed by an LF"
   expect mistake_in("a,,{start},60,Ht Wz") == "2: the source has no name"
   expect mistake_in("a,3C 84,{start},60,Ht Wz")
     == "2: the source's name has a space or a control character"
