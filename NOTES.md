@@ -28,6 +28,7 @@
   at the same time.
 - Names are single words, and are compared exactly, so `Ht` and `HT` differ.
 - All of an observation's stations are scheduled for the same seconds, which start on a whole second.
+- Observations that start together are reported in the order of their rows.
 - A scheduled station with no log gets a warning, and its pairs are lost to "no log".
 - These are refused: a log of a station that isn't scheduled, a second log of one station, an entry
   that's earlier than the one before it, and clearing a fault that isn't open.

@@ -1,5 +1,4 @@
 // These tests run the real main on a simulated machine.
-import random
 import tasks
 import server/scenarios { CommandResult, run_command, start_command, write_file }
 import ./model_report
@@ -132,15 +131,14 @@ test "damaged input doesn't crash or hang the program" (position: u16, new_byte:
 }
 
 test "the report is the one that the model expects" (seed: u64) with scenarios {
-  var rng = random.new(seed)
-  scans = sessions.make_scans(edit rng)
-  stations = sessions.stations.filter(name => scans.any(scan => scan.stations.has(name)))
-  logs = Map.of(stations, name => (copy name, sessions.make_log(edit rng, scans, name)))
+  sessions.MadeUp { rows, scans, logs, missing } = sessions.make(seed)
+  warnings =
+    missing.map(name => "samestar: warning: there's no log of {name}, so all its pairs are lost\n")
   scenarios.run(main, autostart: false, () => {
-    write_file("plan", sessions.schedule_file(scans))
+    write_file("plan", sessions.schedule_file(rows))
     for name, log in logs { write_file(name, sessions.log_file(name, log)) }
-    outcome = run_command("plan {stations.join(" ")}")
-    expect (outcome.exit_code, outcome.stderr) == (0, "")
+    outcome = run_command("plan {logs.keys().reversed().join(" ")}")
+    expect (outcome.exit_code, outcome.stderr) == (0, warnings.join(""))
     printed = outcome.stdout.lines().map(line => line.words().list().join(" ") + "\n").join("")
     for passage in model_report.passages(scans, logs) { expect printed.contains(passage) }
   })

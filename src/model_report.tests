@@ -43,7 +43,8 @@ pub fn passages(scans: [Scan], logs: Map<Text, List<Line>>) -> List<Text> {
     details.add(
       "Observation {scan.name}: {scan.source} at 2027-01-05T{clock(scan.from)}Z for {size} s\n"
     )
-    causes = scan.stations.map(station => model.causes(logs[station], scans, station, scan))
+    causes =
+      scan.stations.map(station => model.causes(logs.get(station) else [], scans, station, scan))
     for i, a in scan.stations {
       for j, b in scan.stations {
         if j <= i { continue }
@@ -99,7 +100,7 @@ fn losses(part: [Count], counts: [Count]) -> Text {
 
 fn pair_rows(counts: [Count]) -> Text {
   var text = ""
-  for pair in ["Ho/Ht", "Ho/Wz", "Ht/Wz"] {
+  for pair in Set.of(counts.map(each => each.pair)).keys().sorted() {
     part = counts.filter(each => each.pair == pair)
     if part.is_empty() { continue }
     usable = part.count(each => each.cause == "")
@@ -111,7 +112,7 @@ fn pair_rows(counts: [Count]) -> Text {
 
 fn station_rows(counts: [Count]) -> Text {
   var text = ""
-  for blame in ["Ho", "Ht", "Wz", "both of a pair"] {
+  for blame in ["Ho", "Ht", "Kk", "Ny", "Wz", "Yg", "both of a pair"] {
     part = counts.filter(each => each.cause != "" and each.blame == blame)
     if not part.is_empty() { text.add("\n{blame} {losses(part, counts)}") }
   }

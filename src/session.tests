@@ -1,4 +1,3 @@
-import random
 import ./model
 import ./schedule
 import ./sessions
@@ -6,19 +5,18 @@ import ./station_log
 
 // Compares the cause of each station's every second with the model's, and returns those causes.
 fn compare_with_model(seed: u64) -> Set<Text> {
-  var rng = random.new(seed), seen = Set<Text>()
-  scans = sessions.make_scans(edit rng)
-  logs = Map.of(sessions.stations, name => (copy name, sessions.make_log(edit rng, scans, name)))
-  plan = schedule.read(sessions.schedule_file(scans))
+  sessions.MadeUp { rows, scans, logs, .. } = sessions.make(seed)
+  plan = schedule.read(sessions.schedule_file(rows))
   states =
     logs.map((name, log) => (copy name, station_log.read(sessions.log_file(name, log)).states))
-  var session = Session.new(plan.stations, Map.of_pairs(states))
+  var session = Session.new(plan.stations, Map.of_pairs(states)), seen = Set<Text>()
   for index, observation in plan.observations {
     span = observation.span
     for position, visit in session.rebuild(observation).visits {
       station = observation.stations[position]
       found = List.filled_by(span.size(), i => "{visit.causes.at(span.from + i)?.label else ""}")
-      expect (seed, found) == (seed, model.causes(logs[station], scans, station, scans[index]))
+      log = logs.get(station) else []
+      expect (seed, found) == (seed, model.causes(log, scans, station, scans[index]))
       seen.extend(found)
     }
   }
@@ -34,4 +32,12 @@ test "the made-up sessions have usable seconds and every cause" {
   var seen = Set<Text>()
   for seed in 0..1000 { seen.add_all(compare_with_model(u64(seed))) }
   expect seen.size == 8
+}
+
+test "the made-up sessions have six stations, missing logs and observations at once" {
+  made = List.filled_by(200, seed => sessions.make(u64(seed)))
+  expect made.any(one => one.scans.any(scan => scan.stations.size == 6))
+  expect made.any(one => one.missing.size >= 2)
+  expect made.any(one => one.scans is [a, b, ..] and a.from == b.from)
+  expect made.any(one => one.scans is [a, b, ..] and a.from < b.from < a.to)
 }

@@ -2,30 +2,54 @@
 import random { Rng }
 import ./model { Line, Scan }
 
-pub const stations: List<Text> = ["Ho", "Ht", "Wz"]
+const stations: List<Text> = ["Ho", "Ht", "Kk", "Ny", "Wz", "Yg"]
 const sources: List<Text> = ["A", "B", "C"]
 
-pub fn make_scans(edit rng: Rng) -> List<Scan> {
-  var scans = List<Scan>(), from = 4
-  for index in 0..1 + rng.below(5) {
-    to = from + 1 + rng.below(6)
-    var present = copy stations
-    if rng.below(3) == 0 { _ = present.remove(rng.below(3)) }
-    scans.push(Scan {
+pub data MadeUp {
+  rows: List<Scan>,             // They're shuffled, and so are their stations.
+  scans: List<Scan>,            // The same, in order.
+  logs: Map<Text, List<Line>>,  // There's at least one.
+  missing: List<Text>,          // The scheduled stations that have no log.
+}
+
+pub fn make(seed: u64) -> MadeUp {
+  var rng = random.new(seed), logs = Map<Text, List<Line>>(), missing = List<Text>()
+  rows = make_rows(edit rng)
+  scans =
+    rows.map(row => Scan { ..row, stations: row.stations.sorted() }).sorted_by(row => row.from)
+  for name in stations.filter(name => scans.any(scan => scan.stations.has(name))) {
+    if logs.size > 0 and rng.below(8) == 0 {
+      missing.push(name)
+    } else {
+      logs[name] = make_log(edit rng, scans, name)
+    }
+  }
+
+  MadeUp { rows, scans, logs, missing }
+}
+
+// A scan starts soon after its own stations are free, so scans that share none often overlap.
+fn make_rows(edit rng: Rng) -> List<Scan> {
+  var network = copy stations[..2 + rng.below(stations.size - 1)], rows = List<Scan>()
+  for index in 0..1 + rng.below(7) {
+    rng.shuffle(edit network)
+    present = network[..if rng.below(3) == 0 { 2 } else { 2 + rng.below(network.size - 1) }]
+    booked = rows.filter(row => present.any(name => row.stations.has(name)))
+    from = (booked.map(row => row.to).max() else 4) + rng.below(4)
+    rows.push(Scan {
       name: "n{index}",
       source: sources[rng.below(3)],
       from,
-      to,
+      to: from + 1 + rng.below(6),
       stations: present,
     })
-
-    from = to + rng.below(4)
   }
 
-  scans
+  rng.shuffle(edit rows)
+  rows
 }
 
-pub fn make_log(edit rng: Rng, scans: [Scan], station: Str) -> List<Line> {
+fn make_log(edit rng: Rng, scans: [Scan], station: Str) -> List<Line> {
   var lines: List<Line> = [Line { tick: rng.below(10), verb: "record", word: "on" }], tick = 0
   for scan in scans.filter(scan => scan.stations.has(station)) {
     if rng.below(8) == 0 { continue }
@@ -68,10 +92,9 @@ fn make_trouble(edit rng: Rng, tick: Int) -> List<Line> {
 
 pub fn clock(second: Int) -> Text { "17:{(second / 60).zero_pad(2)}:{(second % 60).zero_pad(2)}" }
 
-// The rows are written last first, since their order mustn't matter.
 pub fn schedule_file(scans: [Scan]) -> Text {
   var text = "observation,source,start,seconds,stations\n"
-  for scan in scans.reversed() {
+  for scan in scans {
     start = "2027-01-05T{clock(scan.from)}Z"
     text.add("{scan.name},{scan.source},{start},{scan.to - scan.from},{scan.stations.join(" ")}\n")
   }
