@@ -1,6 +1,7 @@
 // These tests run the real main on a simulated machine.
 import tasks
 import server/scenarios { CommandResult, run_command, start_command, write_file }
+import ./model
 import ./model_report
 import ./sessions
 
@@ -130,7 +131,11 @@ test "damaged input doesn't crash or hang the program" (position: u16, new_byte:
   })
 }
 
-test "the report is the one that the model expects" (seed: u64) with scenarios {
+fn single_spaced(text: Str) -> Text {
+  text.lines().map(line => line.words().list().join(" ") + "\n").join("")
+}
+
+fn compare_with_model(seed: u64) {
   sessions.MadeUp { rows, scans, logs, missing } = sessions.make(seed)
   warnings =
     missing.map(name => "samestar: warning: there's no log of {name}, so all its pairs are lost\n")
@@ -139,7 +144,24 @@ test "the report is the one that the model expects" (seed: u64) with scenarios {
     for name, log in logs { write_file(name, sessions.log_file(name, log)) }
     outcome = run_command("plan {logs.keys().reversed().join(" ")}")
     expect (outcome.exit_code, outcome.stderr) == (0, warnings.join(""))
-    printed = outcome.stdout.lines().map(line => line.words().list().join(" ") + "\n").join("")
-    for passage in model_report.passages(scans, logs) { expect printed.contains(passage) }
+    expect single_spaced(outcome.stdout) == model_report.expected(scans, logs)
+  })
+}
+
+test "the report is the one that the model expects" (seed: u64) with scenarios {
+  compare_with_model(seed)
+}
+
+// Few made-up sessions have a delay that's passed on twice, so this looks for some.
+test "so is a report with a chain of delays" with scenarios {
+  var seed: u64 = 100_000 * u64(each(0..4))
+  while not has_chain(sessions.make(seed)) { seed += 1 }
+  compare_with_model(seed)
+}
+
+fn has_chain(made: sessions.MadeUp) -> Bool {
+  made.logs.any((station, log) => {
+    arrivals = model.Dish.new(log, made.scans, station).late_arrivals()
+    arrivals.any(line => line.words().list() is [_, _, _, from, began_at] and from != began_at)
   })
 }

@@ -39,7 +39,12 @@ fn look(log: [Line], second: Int) -> Look {
 }
 
 // One station's looks, from second 0, and its own observations.
-data Dish { looks: List<Look>, scans: List<Scan> }
+pub type Dish { looks: List<Look>, scans: List<Scan> }
+
+pub fn Dish.new(log: [Line], scans: [Scan], station: Str) -> Dish {
+  own = scans.filter(each => each.stations.has(station))
+  Dish { looks: List.filled_by(own.last()?.to else 0, second => look(log, second)), scans: own }
+}
 
 fn Dish.is_on(self, n: Int, second: Int) -> Bool {
   @looks[second].is_tracking and @looks[second].target == @scans[n].source
@@ -76,15 +81,32 @@ fn Dish.is_carried(self, n: Int, k: Int) -> Bool {
       .all(i => @is_held(n, before.to + i) and not @is_on(n - 1, before.from + i))
 }
 
-// Returns the cause of a station's loss in each second of a scan, or "" if it had none.
-pub fn causes(log: [Line], scans: [Scan], station: Str, scan: Scan) -> List<Text> {
-  dish = Dish {
-    looks: List.filled_by(scan.to, second => look(log, second)),
-    scans: scans.filter(each => each.stations.has(station)),
+// The scan where the delay that the dish has in scan n began.
+fn Dish.origin(self, n: Int) -> Text {
+  is_late = seconds(@scans[n].from, @scans[n].to).any(second => @is_late(n, second))
+  if is_late and @is_carried(n, 0) { @origin(n - 1) } else { @scans[n].name }
+}
+
+// Returns a line for each scan of which the dish lost seconds by arriving late.
+pub fn Dish.late_arrivals(self) -> List<Text> {
+  var lines = List<Text>()
+  for n, scan in @scans {
+    late = @causes(scan).count(cause => cause == "late")
+    carried = @causes(scan).count(cause => cause == "carried over")
+    if carried > 0 {
+      lines.push("{scan.name} {late} {carried} {@scans[n - 1].name} {@origin(n)}")
+    } else if late > 0 {
+      lines.push("{scan.name} {late} 0")
+    }
   }
 
-  n = dish.scans.find(scan) else panic("the station is in that scan")
-  seconds(scan.from, scan.to).map(second => copy dish.cause(n, second))
+  lines
+}
+
+// Returns the cause of a station's loss in each second of a scan, or "" if it had none.
+pub fn Dish.causes(self, scan: Scan) -> List<Text> {
+  n = @scans.find(scan) else panic("the station is in that scan")
+  seconds(scan.from, scan.to).map(second => copy @cause(n, second))
 }
 
 fn Dish.cause(self, n: Int, second: Int) -> Str {

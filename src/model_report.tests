@@ -1,6 +1,6 @@
 // The report that the model expects, with single spaces between words. It counts one second at a
-// time. The late arrivals and the lost pairs are only checked by examples.
-import ./model { Line, Scan }
+// time.
+import ./model { Dish, Line, Scan }
 import ./sessions { clock }
 
 const order: List<Text> = [
@@ -9,6 +9,9 @@ const order: List<Text> = [
 
 // One scheduled second of one pair. `cause` is empty if it was usable.
 data Count { pair: Text, cause: Text, blame: Text, words: Text }
+
+// How one pair fared in one observation, and the cause that cost it the most.
+data Outcome { scan: Text, pair: Text, kind: Text, cause: Text }
 
 fn count_second(a: Str, at_a: Text, b: Str, at_b: Text) -> Count {
   cause = order.first_where(each => each == at_a or each == at_b) else ""
@@ -35,22 +38,22 @@ fn describe_pair(scan: Scan, counts: [Count]) -> Text {
   text
 }
 
-// Returns passages that the report has to contain.
-pub fn passages(scans: [Scan], logs: Map<Text, List<Line>>) -> List<Text> {
-  var details = "", counts = List<Count>(), outcomes = List<(Text, Text)>()
+pub fn expected(scans: [Scan], logs: Map<Text, List<Line>>) -> Text {
+  stations = Set.of(scans.flat_map(scan => scan.stations)).keys().sorted()
+  dishes = Map.of(stations, name => (copy name, Dish.new(logs.get(name) else [], scans, name)))
+  var details = "", counts = List<Count>(), outcomes = List<Outcome>()
   for scan in scans {
     size = scan.to - scan.from
     details.add(
       "Observation {scan.name}: {scan.source} at 2027-01-05T{clock(scan.from)}Z for {size} s\n"
     )
-    causes =
-      scan.stations.map(station => model.causes(logs.get(station) else [], scans, station, scan))
+    causes = scan.stations.map(station => dishes[station].causes(scan))
     for i, a in scan.stations {
       for j, b in scan.stations {
         if j <= i { continue }
         seconds = List.filled_by(size, k => count_second(a, causes[i][k], b, causes[j][k]))
         details.add(describe_pair(scan, seconds))
-        outcomes.push(outcome(seconds))
+        outcomes.push(outcome(scan, seconds))
         counts.append(seconds)
       }
     }
@@ -58,17 +61,34 @@ pub fn passages(scans: [Scan], logs: Map<Text, List<Line>>) -> List<Text> {
     details.add("\n")
   }
 
-  [
-    details,
-    pair_rows(counts),
-    station_rows(counts),
-    cause_rows(counts, outcomes),
-    totals(counts, outcomes),
-  ]
+  columns = order.filter(cause => counts.any(each => each.cause == cause))
+  lost = "lost" + columns.map(cause => " {cause}").join("")
+  details
+    + section(
+      "Seconds that stations lost by arriving late",
+      "station observation late carried over from began at",
+      stations.flat_map(name => dishes[name].late_arrivals().map(line => "{name} {line}")),
+    )
+    + section("Pairs with nothing usable", "cause observation pairs", lost_rows(scans, outcomes))
+    + section("Seconds by pair", "pair scheduled usable share {lost}", pair_rows(counts))
+    + section(
+      "Seconds that pairs lost, by station",
+      "station {lost}",
+      station_rows(stations, counts),
+    )
+    + section(
+      "Losses by cause",
+      "cause seconds pairs lost pairs cut short",
+      cause_rows(counts, outcomes),
+    )
+    + totals(counts, outcomes)
 }
 
-// Returns how a pair fared in one observation, and the cause that cost it the most.
-fn outcome(seconds: [Count]) -> (Text, Text) {
+fn section(title: Str, headings: Str, rows: [Text]) -> Text {
+  if rows.is_empty() { "" } else { "{title}\n{headings}\n{rows.join("\n")}\n\n" }
+}
+
+fn outcome(scan: Scan, seconds: [Count]) -> Outcome {
   var main = "", most = 0
   for cause in order {
     lost = seconds.count(each => each.cause == cause)
@@ -78,8 +98,9 @@ fn outcome(seconds: [Count]) -> (Text, Text) {
     }
   }
 
-  if most == 0 { return ("complete", "") }
-  (if seconds.any(each => each.cause == "") { "cut short" } else { "lost" }, main)
+  has_usable = seconds.any(each => each.cause == "")
+  kind = if most == 0 { "complete" } else if has_usable { "cut short" } else { "lost" }
+  Outcome { scan: scan.name, pair: seconds[0].pair, kind, cause: main }
 }
 
 fn share(counts: [Count]) -> Text {
@@ -98,44 +119,54 @@ fn losses(part: [Count], counts: [Count]) -> Text {
   text
 }
 
-fn pair_rows(counts: [Count]) -> Text {
-  var text = ""
-  for pair in Set.of(counts.map(each => each.pair)).keys().sorted() {
+fn lost_rows(scans: [Scan], outcomes: [Outcome]) -> List<Text> {
+  var rows = List<Text>()
+  for cause in order {
+    for scan in scans {
+      pairs = outcomes
+        .filter(each => each.kind == "lost" and each.cause == cause and each.scan == scan.name)
+        .map(each => each.pair)
+      if not pairs.is_empty() { rows.push("{cause} {scan.name} {pairs.join(" ")}") }
+    }
+  }
+
+  rows
+}
+
+fn pair_rows(counts: [Count]) -> List<Text> {
+  Set.of(counts.map(each => each.pair)).keys().sorted().map(pair => {
     part = counts.filter(each => each.pair == pair)
-    if part.is_empty() { continue }
     usable = part.count(each => each.cause == "")
-    text.add("\n{pair} {part.size} {usable} {share(part)} {losses(part, counts)}")
-  }
-
-  text + "\n\n"
+    "{pair} {part.size} {usable} {share(part)} {losses(part, counts)}"
+  })
 }
 
-fn station_rows(counts: [Count]) -> Text {
-  var text = ""
-  for blame in ["Ho", "Ht", "Kk", "Ny", "Wz", "Yg", "both of a pair"] {
+fn station_rows(stations: List<Text>, counts: [Count]) -> List<Text> {
+  var rows = List<Text>()
+  for blame in stations + ["both of a pair"] {
     part = counts.filter(each => each.cause != "" and each.blame == blame)
-    if not part.is_empty() { text.add("\n{blame} {losses(part, counts)}") }
+    if not part.is_empty() { rows.push("{blame} {losses(part, counts)}") }
   }
 
-  text + "\n\n"
+  rows
 }
 
-fn cause_rows(counts: [Count], outcomes: [(Text, Text)]) -> Text {
-  var text = ""
+fn cause_rows(counts: [Count], outcomes: [Outcome]) -> List<Text> {
+  var rows = List<Text>()
   for cause in order {
     seconds = counts.count(each => each.cause == cause)
-    lost = outcomes.count(each => each == ("lost", cause))
-    cut_short = outcomes.count(each => each == ("cut short", cause))
-    if seconds > 0 { text.add("\n{cause} {seconds} {lost} {cut_short}") }
+    lost = outcomes.count(each => each.kind == "lost" and each.cause == cause)
+    cut_short = outcomes.count(each => each.kind == "cut short" and each.cause == cause)
+    if seconds > 0 { rows.push("{cause} {seconds} {lost} {cut_short}") }
   }
 
-  text + "\n\nPairs:"
+  rows
 }
 
-fn totals(counts: [Count], outcomes: [(Text, Text)]) -> Text {
+fn totals(counts: [Count], outcomes: [Outcome]) -> Text {
   var text = "Pairs: {outcomes.size} scheduled"
   for kind in ["complete", "cut short", "lost"] {
-    text.add(", {outcomes.count(each => each.0 == kind)} {kind}")
+    text.add(", {outcomes.count(each => each.kind == kind)} {kind}")
   }
 
   usable = counts.count(each => each.cause == "")

@@ -15,8 +15,8 @@ fn compare_with_model(seed: u64) -> Set<Text> {
     for position, visit in session.rebuild(observation).visits {
       station = observation.stations[position]
       found = List.filled_by(span.size(), i => "{visit.causes.at(span.from + i)?.label else ""}")
-      log = logs.get(station) else []
-      expect (seed, found) == (seed, model.causes(log, scans, station, scans[index]))
+      dish_model = model.Dish.new(logs.get(station) else [], scans, station)
+      expect (seed, found) == (seed, dish_model.causes(scans[index]))
       seen.extend(found)
     }
   }
