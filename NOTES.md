@@ -38,6 +38,8 @@
 - One `clear` ends a fault, however many times it was logged.
 - An earlier source keeps a dish "late", and not "off source", only if it's that of its previous
   observation, or of one before that which the dish hadn't got past by the previous one's end.
+- A dish is late by the number of an observation's own seconds in which it was late. Time with no log,
+  idle or off source doesn't count, and nor does time after the observation's end.
 - Lateness during a fault counts as the fault, but the delay can still carry over.
 - If two causes cost a pair equally, it's counted under the one that's first in README.md's table.
 - Shares are rounded down, so 100.0% means that nothing was lost.

@@ -75,10 +75,9 @@ fn Dish.is_late(self, n: Int, second: Int) -> Bool {
 fn Dish.is_carried(self, n: Int, k: Int) -> Bool {
   if n == 0 { return false }
   before = @scans[n - 1]
-  seconds(before.from, before.to).any(second => @is_late(n - 1, second))
+  seconds(before.from, before.to).count(second => @is_late(n - 1, second)) > k
     and seconds(before.to, @scans[n].from).all(second => @is_coming(n, second))
-    and seconds(0, k + 1)
-      .all(i => @is_held(n, before.to + i) and not @is_on(n - 1, before.from + i))
+    and seconds(0, k + 1).all(i => @is_held(n, before.to + i))
 }
 
 // The scan where the delay that the dish has in scan n began.

@@ -57,3 +57,19 @@ pub fn Timeline.first_second(self, span: Span, passes: fn(T) -> Bool) -> Second 
   while second < span.to and not passes(@at(second)) { second = @next_change(second, span.to) }
   second
 }
+
+// Returns how many seconds of `span` have a value that passes the test.
+pub fn Timeline.count_seconds(self, span: Span, passes: fn(T) -> Bool) -> Size {
+  claim result == range_list(span.from, span.to).count(second => passes(@at(second)))
+
+  var count = 0, from = span.from
+  while from < span.to {
+    invariant count == range_list(span.from, from).count(second => passes(@at(second)))
+
+    to = @next_change(from, span.to)
+    if passes(@at(from)) { count += to - from }
+    from = to
+  }
+
+  count
+}

@@ -18,6 +18,7 @@ test "a timeline agrees with a list of every second" (values: [Bool; 13], from: 
     == from + (rest.find_where(value => value != values[from]) else rest.size)
   expect timeline.first_second(Span { from, to: 13 }, value => value)
     == from + (rest.find(true) else rest.size)
+  expect timeline.count_seconds(Span { from, to: 13 }, value => value) == rest.count(value => value)
 }
 
 test "a search stops at the end of its span" {

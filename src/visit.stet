@@ -36,7 +36,7 @@ pub spec fn is_faithful(
   }
 }
 
-data LateArrival { name: Text, source: Text, span: Span, began_at: Text }
+data LateArrival { name: Text, source: Text, span: Span, seconds: Size, began_at: Text }
 
 pub type Follower {
   pub readonly states: Timeline<State>,
@@ -45,6 +45,7 @@ pub type Follower {
   backlog: Set<Text> = Set(),
   previous: LateArrival? = none,  // This is none unless it was late for its previous observation.
 }
+  claim if @previous is some(late) { has_missed(@states, late, late.seconds) }
 
 pub fn Follower.new(take states: Timeline<State>) -> Follower {
   claim identical(result.states, old states) and result.previous is none
@@ -53,10 +54,10 @@ pub fn Follower.new(take states: Timeline<State>) -> Follower {
 }
 
 // Whether the dish wasn't tracking an observation's source for this many seconds from its start.
-spec fn Follower.has_missed(self, late: LateArrival, seconds: Int) -> Bool {
+spec fn has_missed(states: Timeline<State>, late: LateArrival, seconds: Int) -> Bool {
   every second: Second {
     if late.span.from <= second < late.span.from + seconds {
-      not @states.at(second).is_tracking(late.source)
+      not states.at(second).is_tracking(late.source)
     }
   }
 }
@@ -71,7 +72,7 @@ pub fn Follower.attend(edit self, observation: Observation) -> Visit {
   claim every second in observation.span.from..observation.span.to {
     if result.causes.at(second) == :carried_over {
       (old @previous) is some(previous)
-        and @has_missed(previous, second + 1 - observation.span.from)
+        and has_missed(@states, previous, second + 1 - observation.span.from)
     }
   }
 
@@ -79,7 +80,8 @@ pub fn Follower.attend(edit self, observation: Observation) -> Visit {
     previous.source == observation.source and previous.span == observation.span
   }
 
-  is_late = @is_late_for(observation)
+  seconds_late = @seconds_late(observation)
+  is_late = seconds_late > 0
   carry_over = if is_late { @carry_over(observation) } else { none }
   causes = @causes_during(observation, carry_over?.seconds else 0)
   @extend_backlog(observation)
@@ -88,6 +90,7 @@ pub fn Follower.attend(edit self, observation: Observation) -> Visit {
       name: observation.name,
       source: observation.source,
       span: observation.span,
+      seconds: seconds_late,
       began_at: carry_over?.began_at else observation.name,
     }
   } else {
@@ -98,16 +101,16 @@ pub fn Follower.attend(edit self, observation: Observation) -> Visit {
 }
 
 // This looks only at where the dish pointed, so a delay that a fault hides can still carry over.
-fn Follower.is_late_for(self, observation: Observation) -> Bool {
+fn Follower.seconds_late(self, observation: Observation) -> Size {
   approach = Span { from: observation.span.from, to: @arrival(observation) }
-  @states.first_second(approach, state => @is_behind(state, observation.source)) < approach.to
+  @states.count_seconds(approach, state => @is_behind(state, observation.source))
 }
 
 // A dish that was late for its previous observation passes on the time for which it stayed past
 // that one's end, but no more than it was late by.
 fn Follower.carry_over(self, observation: Observation) -> CarryOver? {
   claim if result is some(carry) {
-    @previous is some(previous) and @has_missed(previous, carry.seconds)
+    @previous is some(previous) and has_missed(@states, previous, carry.seconds)
   }
 
   previous = try @previous
@@ -121,11 +124,7 @@ fn Follower.carry_over(self, observation: Observation) -> CarryOver? {
     Span { from: previous.span.to, to: observation.span.to },
     state => not @is_held_up(state, source),
   )
-  reached = @states.first_second(
-    Span { from: previous.span.from, to: set_off },
-    state => state.is_tracking(previous.source),
-  )
-  seconds = min(set_off - previous.span.to, reached - previous.span.from)
+  seconds = min(set_off - previous.span.to, previous.seconds)
   if seconds == 0 { return none }
   CarryOver { seconds, from: previous.name, began_at: previous.began_at }
 }

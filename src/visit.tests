@@ -1,4 +1,5 @@
 import ./samples { log_of, observation_of }
+import ./tally { Tally }
 
 table symbol(cause: Cause) -> Str {
   :no_log        => "?"
@@ -97,4 +98,27 @@ test "a chain of delays is traced to where it began" {
   expect follower.attend(observation_of("C", 30, 36)).carry_over
     == CarryOver { seconds: 2, from: "b", began_at: "a" }
   expect follower.attend(observation_of("D", 40, 46)).carry_over is none
+}
+
+// Returns the seconds that are called late, and carried over, in each observation.
+fn delays(observations: [(Str, Int, Int)], entries: Str) -> List<(Int, Int)> {
+  var follower = Follower.new(log_of("Ht", entries).states), found = List<(Int, Int)>()
+  for (source, from, to) in observations {
+    observation = observation_of(source, from, to)
+    tally = Tally.of(follower.attend(observation).causes, observation.span)
+    found.push((tally.lost_to(:late), tally.lost_to(:carried_over)))
+  }
+
+  found
+}
+
+test "time with no log, idle or off source isn't lateness to pass on" {
+  before = each("", "0 idle; ", "0 track X; ")
+  entries = "{before}150 turn A; 150 record on; 151 track A; 220 turn B; 255 track B; 999 note"
+  expect delays([("A", 100, 160), ("B", 200, 260)], entries) == [(1, 0), (54, 1)]
+}
+
+test "a dish is late by no more than the whole of an observation" {
+  entries = "0 turn A; 200 track A; 201 turn B; 250 track B; 999 note"
+  expect delays([("A", 100, 110), ("B", 120, 300)], entries) == [(10, 0), (120, 10)]
 }
