@@ -77,7 +77,7 @@ fn Dish.is_carried(self, n: Int, k: Int) -> Bool {
   before = @scans[n - 1]
   seconds(before.from, before.to).count(second => @is_late(n - 1, second)) > k
     and seconds(before.to, @scans[n].from).all(second => @is_coming(n, second))
-    and seconds(0, k + 1).all(i => @is_held(n, before.to + i))
+    and seconds(-1, k + 1).all(i => @looks[before.to + i].target == before.source)
 }
 
 // The scan where the delay that the dish has in scan n began.

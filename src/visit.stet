@@ -120,12 +120,12 @@ fn Follower.carry_over(self, observation: Observation) -> CarryOver? {
   gap = Span { from: previous.span.to, to: observation.span.from }
   if @states.first_second(gap, state => not @is_behind(state, source)) < gap.to { return none }
 
-  set_off = @states.first_second(
-    Span { from: previous.span.to, to: observation.span.to },
-    state => not @is_held_up(state, source),
+  left = @states.first_second(
+    Span { from: previous.span.to - 1, to: observation.span.to },
+    state => state.target() != previous.source,
   )
-  seconds = min(set_off - previous.span.to, previous.seconds)
-  if seconds == 0 { return none }
+  seconds = min(left - previous.span.to, previous.seconds)
+  if seconds <= 0 { return none }
   CarryOver { seconds, from: previous.name, began_at: previous.began_at }
 }
 

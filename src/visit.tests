@@ -76,9 +76,9 @@ test "a dish that caught up or stood idle passes nothing on" {
   expect picture("A B", "{late}; 18 idle; 19 turn B; 22 track B; 99 note") == "LLL### LL####"
 }
 
-test "one long turn carries over through every observation that it spans" {
+test "one long turn carries over only from the observation that it's for" {
   expect picture("A B C", "0 record on; 0 turn A; 32 turn C; 34 track C; 99 note")
-    == "LLLLLL CCCCCC CCCC##"
+    == "LLLLLL CCCCCC LLLL##"
   expect picture("A A", "0 record on; 0 turn A; 22 track A; 99 note") == "LLLLLL CC####"
 }
 
@@ -121,4 +121,20 @@ test "time with no log, idle or off source isn't lateness to pass on" {
 test "a dish is late by no more than the whole of an observation" {
   entries = "0 turn A; 200 track A; 201 turn B; 250 track B; 999 note"
   expect delays([("A", 100, 110), ("B", 120, 300)], entries) == [(10, 0), (120, 10)]
+}
+
+test "nothing carries over from an observation that the dish never aimed at" {
+  observations: List<(Str, Int, Int)> = [
+    ("A", 100, 160),
+    ("B", 200, 240),
+    ("C", 300, 480),
+    ("A", 500, 560),
+  ]
+  expect delays(observations, "230 turn A; 230 record on; 250 track A; 999 note")
+    == [(0, 0), (10, 0), (180, 0), (0, 0)]
+}
+
+test "a dish that had left by an observation's end didn't stay on it" {
+  expect picture("A A", "0 record on; 0 turn A; 13 idle; 16 turn A; 22 track A; 99 note")
+    == "LLL... LL####"
 }
