@@ -76,14 +76,13 @@ fn Dish.is_carried(self, n: Int, k: Int) -> Bool {
   if n == 0 { return false }
   before = @scans[n - 1]
   seconds(before.from, before.to).count(second => @is_late(n - 1, second)) > k
-    and seconds(before.to, @scans[n].from).all(second => @is_coming(n, second))
+    and seconds(before.to, @scans[n].from + k + 1).all(second => @is_coming(n, second))
     and seconds(-1, k + 1).all(i => @looks[before.to + i].target == before.source)
 }
 
 // The scan where the delay that the dish has in scan n began.
 fn Dish.origin(self, n: Int) -> Text {
-  is_late = seconds(@scans[n].from, @scans[n].to).any(second => @is_late(n, second))
-  if is_late and @is_carried(n, 0) { @origin(n - 1) } else { @scans[n].name }
+  if @is_carried(n, 0) { @origin(n - 1) } else { @scans[n].name }
 }
 
 // Returns a line for each scan of which the dish lost seconds by arriving late.

@@ -81,11 +81,10 @@ pub fn Follower.attend(edit self, observation: Observation) -> Visit {
   }
 
   seconds_late = @seconds_late(observation)
-  is_late = seconds_late > 0
-  carry_over = if is_late { @carry_over(observation) } else { none }
+  carry_over = @carry_over(observation)
   causes = @causes_during(observation, carry_over?.seconds else 0)
   @extend_backlog(observation)
-  @previous = if is_late {
+  @previous = if seconds_late > 0 {
     LateArrival {
       name: observation.name,
       source: observation.source,
@@ -114,17 +113,17 @@ fn Follower.carry_over(self, observation: Observation) -> CarryOver? {
   }
 
   previous = try @previous
-  source = observation.source
 
-  // If it caught up or stood idle between the two, the old delay is over.
-  gap = Span { from: previous.span.to, to: observation.span.from }
-  if @states.first_second(gap, state => not @is_behind(state, source)) < gap.to { return none }
-
+  // Once it catches up, stands idle or strays, the old delay is over.
+  over = @states.first_second(
+    Span { from: previous.span.to, to: observation.span.to },
+    state => not @is_behind(state, observation.source),
+  )
   left = @states.first_second(
     Span { from: previous.span.to - 1, to: observation.span.to },
     state => state.target() != previous.source,
   )
-  seconds = min(left - previous.span.to, previous.seconds)
+  seconds = min(min(left - previous.span.to, previous.seconds), over - observation.span.from)
   if seconds <= 0 { return none }
   CarryOver { seconds, from: previous.name, began_at: previous.began_at }
 }

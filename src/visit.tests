@@ -138,3 +138,11 @@ test "a dish that had left by an observation's end didn't stay on it" {
   expect picture("A A", "0 record on; 0 turn A; 13 idle; 16 turn A; 22 track A; 99 note")
     == "LLL... LL####"
 }
+
+test "a delay is over once the dish stands idle or strays, even after the next start" {
+  late = "0 record on; 0 turn A; 15 track A"
+  expect picture("A B", "{late}; 21 idle; 22 turn B; 25 track B; 99 note") == "LLLLL# C.LLL#"
+  expect picture("A B", "{late}; 20 idle; 22 turn B; 25 track B; 99 note") == "LLLLL# ..LLL#"
+  expect picture("A B", "{late}; 21 turn X; 22 turn B; 25 track B; 99 note") == "LLLLL# CoLLL#"
+  expect picture("A B", "{late}; 18 turn X; 19 turn B; 25 track B; 99 note") == "LLLLL# LLLLL#"
+}
