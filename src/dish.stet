@@ -7,7 +7,7 @@ pub data State {
   pointing: Pointing = :idle,
   is_recording: Bool = false,
   has_fault: Bool = false,
-}
+} where is_logged or pointing is :idle
 
 pub const unlogged = State { is_logged: false }
 

@@ -8,21 +8,56 @@ pub data Observation {
   source: Text,
   span: Span,
   stations: List<Text>,  // They're sorted, so that a pair is always named the same way.
-}
+} where span.from < span.to
 
-// The observations are in order of their starts, and no station is in two of them at once.
 pub type Schedule {
   pub readonly observations: List<Observation>,
   pub readonly stations: List<Text>,
 }
+  // The observations are in order of their starts.
+  claim every j in 0..@observations.size {
+    every i in 0..j { @observations[i].span.from <= @observations[j].span.from }
+  }
+  // No station is in two of them at once.
+  claim every j in 0..@observations.size {
+    every i in 0..j { not clash(@observations[i], @observations[j]) }
+  }
+  claim @observations.size > 0
+  claim every observation in @observations { is_line_up(observation.stations) }
+  claim every observation in @observations {
+    every station in observation.stations { @stations.has(station) }
+  }
 
-data Row { line: Int, observation: Observation }
+// Whether there are two or more names, in order and with none twice.
+pub spec fn is_line_up(names: [Text]) -> Bool {
+  names.size >= 2 and every j in 0..names.size {
+    every i in 0..j { names[i] < names[j] }
+  }
+}
+
+// Whether two observations need one station in the same second.
+pub spec fn clash(a: Observation, b: Observation) -> Bool {
+  max(a.span.from, b.span.from) < min(a.span.to, b.span.to)
+    and any station in a.stations { b.stations.has(station) }
+}
+
+type Row { line: Int, observation: Observation }
+  claim is_line_up(@observation.stations)
 
 const columns = ["observation", "source", "start", "seconds", "stations"]
 
 pub fn read(text: Str) -> Schedule {
-  var rows = read_rows(text) catch csv.ParseError(e) {
+  rows = read_rows(text) catch csv.ParseError(e) {
     fail Mistake { line: e.line, message: "{e.kind.message()}" }
+  }
+
+  arrange(rows)
+}
+
+fn arrange(take rows: List<Row>) -> Schedule {
+  // No row is lost or repeated.
+  claim if succeeds {
+    is_permutation(result.observations, (old rows).map(row => row.observation))
   }
 
   if rows.is_empty() {
@@ -33,10 +68,17 @@ pub fn read(text: Str) -> Schedule {
   check_size(rows)
   rows.sort_by(row => row.observation.span.from)
   check_bookings(rows)
-  Schedule {
-    observations: rows.map(row => row.observation),
-    stations: Set.of(rows.flat_map(row => row.observation.stations)).keys().sorted(),
+  Schedule { observations: rows.map(row => row.observation), stations: stations_in(rows) }
+}
+
+fn stations_in(rows: [Row]) -> List<Text> {
+  claim every row in rows {
+    every station in row.observation.stations { result.has(station) }
   }
+
+  var stations = Set<Text>()
+  for row in rows { stations.extend(row.observation.stations) }
+  stations.keys().sorted()
 }
 
 fn read_rows(text: Str) -> List<Row> {
@@ -89,6 +131,8 @@ fn read_span(start_text: Str, length_text: Str, line: Int) -> Span {
 fn end_of(start: Second, length: Int) -> Second? { Second.of(try length.checked_add(start)) }
 
 fn read_stations(text: Str, line: Int) -> List<Text> {
+  claim if succeeds { is_line_up(result) }
+
   stations = text.words().map(word => read_name(word, "station", line)).sorted()
   if stations.size < 2 {
     fail Mistake { line, message: "an observation needs two stations" }
@@ -130,11 +174,47 @@ fn add_pair_seconds(total: Int, observation: Observation) -> Int? {
   total.checked_add(try pairs.checked_mul(observation.span.size()))
 }
 
-// `rows` have to be in order of their starts.
+spec fn has_no_clash(rows: [Row], count: Int) -> Bool {
+  every j in 0..count {
+    every i in 0..j { not clash(rows[i].observation, rows[j].observation) }
+  }
+}
+
 fn check_bookings(rows: [Row]) {
+  proved require every j in 0..rows.size {
+    every i in 0..j {
+      rows[i].observation.span.from <= rows[j].observation.span.from
+    }
+  }
+
+  claim succeeds == has_no_clash(rows, rows.size)
+
   var latest = Map<Str, Size>()
   for index, row in rows {
-    for station in row.observation.stations {
+    invariant has_no_clash(rows, index)
+    invariant every name, at in latest { at < index and rows[at].observation.stations.has(name) }
+    invariant every i in 0..index {
+      every name in rows[i].observation.stations {
+        latest.get(name) is some(at) and rows[i].observation.span.to <= rows[at].observation.span.to
+      }
+    }
+
+    for position, station in row.observation.stations {
+      invariant every name, at in latest {
+        at <= index
+          and rows[at].observation.stations.has(name)
+          and (at < index or row.observation.stations[..position].has(name))
+      }
+
+      invariant every k in 0..position { latest.get(row.observation.stations[k]) == index }
+      invariant every i in 0..index {
+        every name in rows[i].observation.stations {
+          latest.get(name) is some(at)
+            and rows[i].observation.span.to
+              <= if at == index { row.observation.span.from } else { rows[at].observation.span.to }
+        }
+      }
+
       if latest.get(station) is some(earlier) {
         booked = rows[earlier].observation
         if booked.span.to > row.observation.span.from {

@@ -72,6 +72,7 @@ type Station {
   is_recording: Bool = false,
   faults: Set<Text> = Set(),
 }
+  claim @has_logged or @pointing is :idle
 
 fn Station.apply(edit self, entry: Entry) {
   @has_logged = true

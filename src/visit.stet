@@ -1,4 +1,6 @@
 // Follows one station through its observations, and says why it lost each second that it lost.
+part visit_terms
+
 import ./dish { State }
 import ./schedule { Observation }
 import ./seconds { Second, Span }
@@ -40,15 +42,19 @@ data LateArrival { name: Text, source: Text, span: Span, seconds: Size, began_at
 
 pub type Follower {
   pub readonly states: Timeline<State>,
+  pub readonly attended: ProofOnly<List<Observation>> = proof_only([]),
   // The sources that the dish may still be busy with: that of its previous observation, and those
   // of the ones before if it hadn't got past them by then.
   backlog: Set<Text> = Set(),
   previous: LateArrival? = none,  // This is none unless it was late for its previous observation.
 }
   claim if @previous is some(late) { has_missed(@states, late, late.seconds) }
+  claim every source: Text { @backlog.has(source) == owes(@states, @attended, source) }
+  claim is_record_of(@previous, last_due(@states, @attended))
 
 pub fn Follower.new(take states: Timeline<State>) -> Follower {
   claim identical(result.states, old states) and result.previous is none
+  claim result.attended.is_empty()
 
   Follower { states }
 }
@@ -65,7 +71,13 @@ spec fn has_missed(states: Timeline<State>, late: LateArrival, seconds: Int) -> 
 // Call this for each of the station's observations, in order.
 pub fn Follower.attend(edit self, observation: Observation) -> Visit {
   claim identical(@states, old @states)
+  claim @attended == old @attended + [observation]
   claim is_faithful(result.causes, @states, observation)
+
+  // Each second has just the cause that README.md gives it.
+  claim if (old self).is_free_for(observation) {
+    (old self).due_at(observation).is_explained_by(result.causes)
+  }
 
   // The nth second can only be carried over if the dish missed the first n of its previous
   // observation.
@@ -76,6 +88,20 @@ pub fn Follower.attend(edit self, observation: Observation) -> Visit {
     }
   }
 
+  // No delay is blamed on an observation that the dish had left by its end, or outlasts a second in
+  // which the dish stood idle or had caught up.
+  claim every second in observation.span.from..observation.span.to {
+    if result.causes.at(second) == :carried_over {
+      (old @attended).last() is some(blamed)
+        and result.carry_over?.from == blamed.name
+        and aims_at(@states.at(blamed.span.to), blamed.source)
+        and every since in blamed.span.to..=second {
+          @states.at(since).pointing is not :idle
+            and not tracks(@states.at(since), observation.source)
+        }
+    }
+  }
+
   claim if @previous is some(previous) {
     previous.source == observation.source and previous.span == observation.span
   }
@@ -83,7 +109,9 @@ pub fn Follower.attend(edit self, observation: Observation) -> Visit {
   seconds_late = @seconds_late(observation)
   carry_over = @carry_over(observation)
   causes = @causes_during(observation, carry_over?.seconds else 0)
-  @extend_backlog(observation)
+  if not @is_stuck(observation) { @backlog.clear() }
+  @backlog.add(observation.source)
+  @attended = proof_only(@attended + [observation])
   @previous = if seconds_late > 0 {
     LateArrival {
       name: observation.name,
@@ -101,7 +129,19 @@ pub fn Follower.attend(edit self, observation: Observation) -> Visit {
 
 // This looks only at where the dish pointed, so a delay that a fault hides can still carry over.
 fn Follower.seconds_late(self, observation: Observation) -> Size {
+  claim result == @due_at(observation).late_by()
+  claim every second in observation.span.from..observation.span.from + result {
+    not tracks(@states.at(second), observation.source)
+  }
+
   approach = Span { from: observation.span.from, to: @arrival(observation) }
+  spec due = @due_at(observation)
+  proof count_same(
+    range_list(approach.from, approach.to),
+    second => @is_behind(@states.at(second), observation.source),
+    second => due.is_late(second),
+  )
+  prove range_list(approach.to, observation.span.to).count(second => due.is_late(second)) == 0
   @states.count_seconds(approach, state => @is_behind(state, observation.source))
 }
 
@@ -110,6 +150,13 @@ fn Follower.seconds_late(self, observation: Observation) -> Size {
 fn Follower.carry_over(self, observation: Observation) -> CarryOver? {
   claim if result is some(carry) {
     @previous is some(previous) and has_missed(@states, previous, carry.seconds)
+  }
+
+  claim if @is_free_for(observation) {
+    every second in observation.span.from..observation.span.to {
+      @due_at(observation).is_carried(second)
+        == (second < observation.span.from + (result?.seconds else 0))
+    }
   }
 
   previous = try @previous
@@ -134,6 +181,10 @@ fn Follower.causes_during(self, observation: Observation, carried: Size) -> Time
     if result.at(second) == :carried_over { second < observation.span.from + carried }
   }
 
+  claim every second in observation.span.from..observation.span.to {
+    result.at(second) == @cause_if_carried(observation, carried, second)
+  }
+
   span = observation.span
   arrival = @arrival(observation)
   carried_until = min(span.from + carried, span.to)
@@ -141,6 +192,10 @@ fn Follower.causes_during(self, observation: Observation, carried: Size) -> Time
   while second < span.to {
     invariant every done in span.from..second {
       (causes.at(done) is none) == @states.at(done).is_observing(observation.source)
+    }
+
+    invariant every done in span.from..second {
+      causes.at(done) == @cause_if_carried(observation, carried, done)
     }
 
     state = @states.at(second)
@@ -184,9 +239,8 @@ fn Follower.is_held_up(self, state: State, source: Str) -> Bool {
   state.target() is some(target) and @backlog.has(target) and not state.is_tracking(source)
 }
 
-fn Follower.extend_backlog(edit self, observation: Observation) {
+// Whether the dish is still busy with an earlier source as the observation ends.
+fn Follower.is_stuck(self, observation: Observation) -> Bool {
   last = @states.at(observation.span.to - 1)
-  is_stuck = @is_held_up(last, observation.source) and last.target() != observation.source
-  if not is_stuck { @backlog.clear() }
-  @backlog.add(observation.source)
+  @is_held_up(last, observation.source) and last.target() != observation.source
 }
