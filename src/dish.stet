@@ -30,9 +30,36 @@ pub spec fn State.is_observing(self, source: Str) -> Bool {
     and not @has_fault
 }
 
-spec fn interrupts(event: Event, source: Str) -> Bool {
+pub spec fn interrupts(event: Event, source: Str) -> Bool {
   event is :turn(_) | :idle | :record_off | :fault(_)
     or (event is :track(other) and other != source)
+}
+
+// Whether this is the state of a logged second that opened as `opening`, and had these events.
+pub spec fn State.sums_up(self, opening: State, events: [Event]) -> Bool {
+  @is_logged
+    and @pointing == pointing_during(opening.pointing, events)
+    and @is_recording == (opening.is_recording and not events.any(event => event is :record_off))
+    and @has_fault == (opening.has_fault or events.any(event => event is :fault(_)))
+}
+
+// The last move counts, but a dish that arrives during a second was still turning in it.
+spec fn pointing_during(opening: Pointing, events: [Event]) -> Pointing {
+  claim every source: Text {
+    (result == :tracking(source))
+      == (opening == :tracking(source) and every event in events {
+        if event is :turn(_) | :track(_) | :idle { event == :track(source) }
+      })
+  }
+
+  last = events.last() else return opening
+  before = pointing_during(opening, events[..events.size - 1])
+  match last {
+    :turn(source) => :turning(source)
+    :track(source) if before != :tracking(source) => :turning(source)
+    :idle => :idle
+    else => before
+  }
 }
 
 // Returns the state that a second counts as, given the state that it opened with and the events
@@ -44,9 +71,13 @@ pub fn whole_second(opening: State, events: [Event]) -> State {
       == (opening.is_observing(source) and events.all(event => not interrupts(event, source)))
   }
 
+  claim if opening.is_logged { result.sums_up(opening, events) } else { result == unlogged }
+
   if not opening.is_logged { return unlogged }
   var state = opening
-  for event in events {
+  for index, event in events {
+    invariant state.sums_up(opening, events[..index])
+
     match event {
       :turn(source) => state.pointing = :turning(source)
       :track(source) => if not state.is_tracking(source) { state.pointing = :turning(source) }

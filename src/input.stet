@@ -23,7 +23,7 @@ pub fn read_name(text: Str, kind: Str, line: Int) -> Text {
 }
 
 // `nanos` is how far into that second the instant is.
-pub data Instant { second: Second, nanos: Int }
+pub data Instant { second: Second, nanos: Size }
 
 Instant is Ordered
 

@@ -1,15 +1,32 @@
 // Reads a station's log, and rebuilds what its dish was doing in each second.
+part station_log_terms
+
 import ./dish { Event, Pointing, State }
 import ./input { Instant, Mistake, read_instant, read_name }
+import ./seconds { Second }
 import ./timeline { Timeline }
 
-pub data StationLog { station: Text, states: Timeline<State> }
+pub type StationLog {
+  pub readonly station: Text,
+  pub readonly states: Timeline<State>,
+  pub readonly entries: ProofOnly<List<Entry>>,
+}
+  // Each second has the state that the entries give it.
+  claim every second: Second { gives(@entries, second, @states.at(second)) }
+  // So the dish counts as observing just when they show that it was, in time that they cover.
+  claim every second: Second {
+    every source: Text {
+      @states.at(second).is_observing(source) == shows_observing(@entries, source, second)
+    }
+  }
 
-data Entry { line: Int, at: Instant, event: Event }
+pub data Entry { line: Int, at: Instant, event: Event }
 
 pub fn read(text: Str) -> StationLog {
   var station: Text? = none, entries = List<Entry>()
   for index, whole_line in text.trim_prefix("\u{feff}").lines() {
+    invariant is_in_order(entries)
+
     line = index + 1
     content = whole_line.trim()
 
@@ -37,6 +54,7 @@ pub fn read(text: Str) -> StationLog {
   StationLog {
     station: station else fail Mistake { line: 1, message: no_station },
     states: replay(entries),
+    entries: proof_only(entries),
   }
 }
 
@@ -104,31 +122,83 @@ fn Station.state(self) -> State {
   }
 }
 
-// Applies the entries of one second, and returns the state that this second counts as.
-fn Station.play_second(edit self, entries: [Entry]) -> State {
+// Applies the entries `from..to`, which are those of one second, and returns the state that this
+// second counts as.
+fn Station.play_second(edit self, entries: [Entry], from: Size, to: Size) -> State {
+  proved require from < to <= entries.size and is_in_order(entries)
+  proved require is_run_of(entries, from, to, entries[from].at.second)
+  proved require @has_played(entries[..from])
+  claim if succeeds { @has_played(entries[..to]) }
+  claim if succeeds and to < entries.size { gives(entries, entries[from].at.second, result) }
+
   var opening = @state()
-  for entry in entries {
-    @apply(entry)
-    if entry.at.nanos == 0 { opening = @state() }
+  spec second = entries[from].at.second
+  spec var opened: Int = from
+  for index in from..to {
+    invariant @has_played(entries[..index])
+    invariant from <= opened <= index and opening == state_after(entries[..opened])
+    invariant every i in 0..index { entries[i].is_by_start_of(second) == (i < opened) }
+
+    @apply(entries[index])
+    if entries[index].at.nanos == 0 {
+      opening = @state()
+      spec opened = index + 1
+    }
   }
 
-  dish.whole_second(opening, entries.map(entry => entry.event))
+  proof filter_is_slice(entries, 0, opened, entry => entry.is_by_start_of(second))
+  proof filter_is_slice(entries, from, to, entry => entry.at.second == second)
+  dish.whole_second(opening, entries[from..to].map(entry => entry.event))
 }
 
 fn replay(entries: [Entry]) -> Timeline<State> {
-  var states = Timeline.new(dish.unlogged), station = Station {}
-  groups = entries.chunks_by(entry => entry.at.second).list()
-  for index, group in groups {
-    second = group[0].at.second
-    during = station.play_second(group)
-    if groups.get(index + 1) is some(next) {
+  proved require is_in_order(entries)
+  claim if succeeds {
+    every second: Second { gives(entries, second, result.at(second)) }
+  }
+
+  var states = Timeline.new(dish.unlogged), station = Station {}, from: Size = 0
+  while from < entries.size {
+    invariant from <= entries.size and station.has_played(entries[..from])
+    invariant if 0 < from < entries.size { entries[from - 1].at.second < entries[from].at.second }
+    invariant every done: Second {
+      if from == entries.size or done < entries[from].at.second {
+        gives(entries, done, states.at(done))
+      }
+    }
+
+    second = entries[from].at.second
+    to = end_of_second(entries, from)
+    during = station.play_second(entries, from, to)
+    if entries.get(to) is some(next) {
+      prove station.state() == state_after(entries[..to])
+      prove every quiet in second + 1..next.at.second {
+        gives(entries, quiet, station.state())
+      } by {
+        quiet_second(entries, to, quiet)
+      }
+
       states.set_from(second, during)
-      if second + 1 < next[0].at.second { states.set_from(second + 1, station.state()) }
+      if second + 1 < next.at.second { states.set_from(second + 1, station.state()) }
     } else {
       // A log that was cut short mustn't leave its dish recording forever.
       states.set_from(second, dish.unlogged)
     }
+
+    from = to
   }
 
   states
+}
+
+// Returns where the entries that share a second with the one at `from` end.
+fn end_of_second(entries: [Entry], from: Size) -> Size {
+  require from < entries.size
+  claim from < result <= entries.size
+  claim entries[result - 1].at.second == entries[from].at.second
+  claim result == entries.size or entries[result].at.second != entries[from].at.second
+
+  var to = from + 1
+  while to < entries.size and entries[to].at.second == entries[from].at.second { to += 1 }
+  to
 }
