@@ -23,8 +23,19 @@ pub type StationLog {
 pub data Entry { line: Int, at: Instant, event: Event }
 
 pub fn read(text: Str) -> StationLog {
+  // No line is skipped. Apart from blank lines and comments, one names the station, and each of
+  // the others is an entry.
+  claim if succeeds { is_reading_of(text.lines(), result.station, result.entries) }
+
   var station: Text? = none, entries = List<Entry>()
-  for index, whole_line in text.trim_prefix("\u{feff}").lines() {
+  lines = text.lines()
+  for index, whole_line in lines {
+    invariant if station is some(name) {
+      is_reading_of(lines[..index], name, entries)
+    } else {
+      entries.is_empty() and lines[..index].count(each => has_content(each)) == 0
+    }
+
     invariant is_in_order(entries)
 
     line = index + 1
@@ -36,14 +47,12 @@ pub fn read(text: Str) -> StationLog {
     }
 
     if content.is_empty() or content.starts_with("#") { continue }
-    words = content.words().list()
     if station is none {
-      ["station", name] = words else fail Mistake { line, message: no_station }
-      station = read_name(name, "station", line)
+      station = read_station(whole_line, line)
       continue
     }
 
-    entry = Entry { line, at: read_instant(words[0], line), event: read_event(words[1..], line) }
+    entry = read_entry(whole_line, line)
     if entries.last() is some(previous) and entry.at < previous.at {
       fail Mistake { line, message: "the time is earlier than that of line {previous.line}" }
     }
@@ -63,6 +72,16 @@ const no_station = "a log has to begin with a line like 'station Ht'"
 // The characters besides LF at which an editor or a terminal may start a new line.
 fn is_line_break(char: Char) -> Bool {
   char is '\r' | '\u{b}' | '\u{c}' | '\u{85}' | '\u{2028}' | '\u{2029}'
+}
+
+fn read_station(text: Str, line: Int) -> Text {
+  ["station", name] = text.words().list() else fail Mistake { line, message: no_station }
+  read_name(name, "station", line)
+}
+
+fn read_entry(text: Str, line: Int) -> Entry {
+  words = text.words().list()
+  Entry { line, at: read_instant(words[0], line), event: read_event(words[1..], line) }
 }
 
 fn read_event(words: [Str], line: Int) -> Event {

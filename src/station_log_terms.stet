@@ -1,6 +1,22 @@
 // What a log's entries say of each second, for station_log.stet's claims. None of this is built.
 part of station_log
 
+spec fn is_reading_of(lines: [Str], station: Text, entries: [Entry]) -> Bool {
+  lines.count(line => has_content(line)) == 1 + entries.size
+    and (any index, line in lines {
+      read_station(line, index + 1) returns name and name == station
+    })
+    and (every i in 1..entries.size { entries[i - 1].line < entries[i].line })
+    and every entry in entries {
+      1 <= entry.line <= lines.size
+        and has_content(lines[entry.line - 1])
+        and read_entry(lines[entry.line - 1], entry.line) returns found
+        and found == entry
+    }
+}
+
+spec fn has_content(line: Str) -> Bool { line.trim().size > 0 and line.trim()[0] != '#' }
+
 // Whether the dish was tracking the source and recording with no fault, for all of a second.
 pub spec fn shows_observing(entries: [Entry], source: Text, second: Second) -> Bool {
   before = by_start_of(entries, second)
