@@ -4,14 +4,11 @@
 import cli
 import io
 import system
-import ./dish { State }
 import ./input { Mistake }
-import ./report
 import ./schedule { Schedule }
-import ./session { Session }
+import ./session { Logs }
+import ./session_report
 import ./station_log
-import ./summary { Summary }
-import ./timeline { Timeline }
 
 // Finds when each pair of dishes was really recording the same source, and why the rest was lost.
 data Options {
@@ -41,8 +38,21 @@ fn read_schedule(file: cli.File) -> Schedule {
   schedule.read(text) catch mistake { fail refusal(file, mistake) }
 }
 
-fn read_logs(files: [cli.File], stations: [Text]) -> Map<Text, Timeline<State>> {
-  var logs = Map<Text, Timeline<State>>()
+fn read_logs(files: [cli.File], stations: [Text]) -> Logs {
+  // Each log that's read is kept under the station that it names, and nothing else is kept.
+  claim if succeeds {
+    every station_log.read(_) returned log { identical(result.get(log.station), log.states) }
+  }
+
+  claim if succeeds {
+    every station, _ in result {
+      any station_log.read(_) returned log { log.station == station }
+    }
+  }
+
+  claim if succeeds { result.size == files.size }
+
+  var logs: Logs = Map()
   for file in files {
     text = read_text(file)
     log = station_log.read(text) catch mistake { fail refusal(file, mistake) }
@@ -68,16 +78,7 @@ fn run(options: Options) {
     io.print_error("samestar: warning: there's no log of {station}, so all its pairs are lost")
   }
 
-  var session = Session.new(plan.stations, logs), summary = Summary.new()
-  io.with_stdout(print => {
-    for observation in plan.observations {
-      rebuilt = session.rebuild(observation)
-      summary.add(observation, rebuilt)
-      if not options.summary { print(report.describe(observation, rebuilt)) }
-    }
-
-    print(summary.text())
-  })
+  io.with_stdout(print => session_report.write(plan, logs, options.summary, text => print(text)))
 }
 
 fn main() -> u8 {

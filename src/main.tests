@@ -113,15 +113,7 @@ fn damaged(file: [u8], position: u16, new_byte: u8?) -> List<u8> {
 fn rebuild_all(schedule_file: [u8], log_file: [u8]) {
   plan = schedule.read(input.decode(schedule_file)) catch Mistake(_) { return }
   log = station_log.read(input.decode(log_file)) catch Mistake(_) { return }
-  var session = Session.new(plan.stations, Map.of_pairs([(log.station, log.states)]))
-  var summary = Summary.new()
-  for observation in plan.observations {
-    rebuilt = session.rebuild(observation)
-    summary.add(observation, rebuilt)
-    _ = report.describe(observation, rebuilt)
-  }
-
-  _ = summary.text()
+  session_report.write(plan, Map.of_pairs([(log.station, log.states)]), false, _ => {})
 }
 
 test "damaged input doesn't crash or hang the program" (position: u16, new_byte: u8?) {

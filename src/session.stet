@@ -6,7 +6,7 @@ import ./overlap { Overlap }
 import ./schedule { Observation }
 import ./seconds { Second, Span }
 import ./timeline { Timeline }
-import ./visit { Cause, Follower, Visit }
+import ./visit { Cause, Due, Follower, Visit }
 
 // `first` and `second` are positions among the observation's stations, and `first` is the lower.
 pub data Pair { first: Size, second: Size, overlap: Overlap }
@@ -14,42 +14,61 @@ pub data Pair { first: Size, second: Size, overlap: Overlap }
 // There's a visit for each of the observation's stations, in the same order.
 pub data Rebuilt { visits: List<Visit>, pairs: List<Pair> }
 
-pub type Session { followers: Map<Text, Follower> }
+// The state of each dish in each second, by the name of its station.
+pub type Logs = Map<Text, Timeline<State>>
+
+pub type Session {
+  followers: Map<Text, Follower>,
+  pub readonly logs: ProofOnly<Logs>,
+  pub readonly done: ProofOnly<List<Observation>> = proof_only([]),
+}
+  // Each station is judged by its own log, and by the observations that it has had.
+  claim every station, follower in @followers { follows(follower, station, @logs, @done) }
 
 // A station that has no log loses every second.
-pub fn Session.new(stations: [Text], take logs: Map<Text, Timeline<State>>) -> Session {
+pub fn Session.new(stations: [Text], take logs: Logs) -> Session {
+  claim identical(result.logs, old logs) and result.done.is_empty()
+
+  spec given = logs
   var followers = Map<Text, Follower>()
   for station in stations {
+    invariant every name, follower in followers { follows(follower, name, given, []) }
+    invariant every name: Text {
+      followers.has(name) or identical(logs.get(name), given.get(name))
+    }
+
+    if followers.has(station) { continue }
     followers[station] = Follower.new(logs.swap_remove(station) else Timeline.new(dish.unlogged))
   }
 
-  Session { followers }
+  Session { followers, logs: proof_only(given) }
 }
 
 // Call this for each of the schedule's observations, in order.
 pub fn Session.rebuild(edit self, observation: Observation) -> Rebuilt {
-  claim every station: Text {
-    identical(@states_of(station), (old self).states_of(station))
+  proved require schedule.is_line_up(observation.stations)
+  proved require every earlier in @done {
+    earlier.span.from <= observation.span.from and not schedule.clash(earlier, observation)
   }
 
-  claim has_each_pair_once(result.pairs, observation.stations.size)
-  claim every pair in result.pairs { @usable_follows_logs(pair, observation) }
+  claim identical(@logs, old @logs) and @done == old @done + [observation]
+  claim result.is_true_to(@logs, old @done, observation)
 
   claim every pair in result.pairs {
     pair.overlap.tally.usable + pair.overlap.tally.lost()
       == observation.span.to - observation.span.from
   }
 
-  claim result.visits.size == observation.stations.size
-  claim every pair in result.pairs { pair.is_from(result.visits, observation.span) }
-
   var visits = List<Visit>()
   for index, station in observation.stations {
-    invariant every name: Text { identical(@states_of(name), (old self).states_of(name)) }
+    invariant every name, each in @followers {
+      has_attended = observation.stations[..index].has(name)
+      follows(each, name, @logs, if has_attended { @done + [observation] } else { @done })
+    }
+
     invariant visits.size == index
     invariant every i in 0..index {
-      @states_of(observation.stations[i]) is some(states)
-        and visit.is_faithful(visits[i].causes, states, observation)
+      is_visit_of(visits[i], observation.stations[i], @logs, @done, observation)
     }
 
     edit follower = @followers.get(station) else panic("every scheduled station is followed")
@@ -57,20 +76,18 @@ pub fn Session.rebuild(edit self, observation: Observation) -> Rebuilt {
   }
 
   pairs = pairs_of(visits, observation.span)
-  prove every pair in pairs { @usable_follows_logs(pair, observation) } by {
-    if @states_of(observation.stations[pair.first]) is some(a)
-        and @states_of(observation.stations[pair.second]) is some(b) {
-      usable_is_together(
-        visits[pair.first].causes,
-        visits[pair.second].causes,
-        a,
-        b,
-        observation,
-        observation.span.to,
-      )
-    }
+  prove every pair in pairs { pair.usable_follows(@logs, observation) } by {
+    usable_is_together(
+      visits[pair.first].causes,
+      visits[pair.second].causes,
+      states_of(@logs, observation.stations[pair.first]),
+      states_of(@logs, observation.stations[pair.second]),
+      observation,
+      observation.span.to,
+    )
   }
 
+  @done = proof_only(@done + [observation])
   Rebuilt { visits, pairs }
 }
 

@@ -1,8 +1,50 @@
 // The terms that session.stet's claims use, and a lemma about them. None of this is built.
 part of session
 
-spec fn Session.states_of(self, station: Text) -> Timeline<State>? {
-  @followers.get(station)?.states
+// Whether this is what the logs say of an observation that came after the `earlier` ones.
+pub spec fn Rebuilt.is_true_to(
+  self,
+  logs: Logs,
+  earlier: [Observation],
+  observation: Observation,
+) -> Bool {
+  @visits.size == observation.stations.size
+    and (every i, station in observation.stations {
+      is_visit_of(@visits[i], station, logs, earlier, observation)
+    })
+    and has_each_pair_once(@pairs, observation.stations.size)
+    and every pair in @pairs {
+      pair.is_from(@visits, observation.span) and pair.usable_follows(logs, observation)
+    }
+}
+
+spec fn states_of(logs: Logs, station: Text) -> Timeline<State> {
+  logs.get(station) else Timeline.new(dish.unlogged)
+}
+
+spec fn attended_by(station: Text, observations: [Observation]) -> List<Observation> {
+  observations.filter(observation => observation.stations.has(station))
+}
+
+spec fn follows(follower: Follower, station: Text, logs: Logs, done: [Observation]) -> Bool {
+  identical(follower.states, states_of(logs, station))
+    and follower.attended == attended_by(station, done)
+}
+
+spec fn is_visit_of(
+  found: Visit,
+  station: Text,
+  logs: Logs,
+  earlier: [Observation],
+  observation: Observation,
+) -> Bool {
+  due = Due {
+    states: states_of(logs, station),
+    earlier: attended_by(station, earlier),
+    observation,
+  }
+
+  visit.is_faithful(found.causes, due.states, observation) and due.is_explained_by(found.causes)
 }
 
 // SPEC.md's rule: how many seconds of `from..to` both dishes spent observing `source`.
@@ -20,11 +62,14 @@ spec fn seconds_together(
     + Int(a.at(to - 1).is_observing(source) and b.at(to - 1).is_observing(source))
 }
 
-spec fn Session.usable_follows_logs(self, pair: Pair, observation: Observation) -> Bool {
-  @states_of(observation.stations[pair.first]) is some(a)
-    and @states_of(observation.stations[pair.second]) is some(b)
-    and pair.overlap.tally.usable
-      == seconds_together(a, b, observation.source, observation.span.from, observation.span.to)
+pub spec fn usable_seconds(logs: Logs, a: Text, b: Text, observation: Observation) -> Int {
+  span = observation.span
+  seconds_together(states_of(logs, a), states_of(logs, b), observation.source, span.from, span.to)
+}
+
+spec fn Pair.usable_follows(self, logs: Logs, observation: Observation) -> Bool {
+  stations = observation.stations
+  @overlap.tally.usable == usable_seconds(logs, stations[@first], stations[@second], observation)
 }
 
 proof fn usable_is_together(

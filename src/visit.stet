@@ -70,14 +70,13 @@ spec fn has_missed(states: Timeline<State>, late: LateArrival, seconds: Int) -> 
 
 // Call this for each of the station's observations, in order.
 pub fn Follower.attend(edit self, observation: Observation) -> Visit {
+  proved require @is_free_for(observation)
   claim identical(@states, old @states)
   claim @attended == old @attended + [observation]
   claim is_faithful(result.causes, @states, observation)
 
   // Each second has just the cause that README.md gives it.
-  claim if (old self).is_free_for(observation) {
-    (old self).due_at(observation).is_explained_by(result.causes)
-  }
+  claim (old self).due_at(observation).is_explained_by(result.causes)
 
   // The nth second can only be carried over if the dish missed the first n of its previous
   // observation.
