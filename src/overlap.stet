@@ -17,7 +17,29 @@ pub fn Stretch.cause(self) -> Cause? {
   }
 }
 
-pub data Overlap { stretches: List<Stretch>, tally: Tally }
+pub type Overlap { pub readonly stretches: List<Stretch>, pub readonly tally: Tally }
+  claim every cause: Cause { @tally.lost_to(cause) == lost_in(@stretches, cause) }
+  claim @tally.lost() == all_lost_in(@stretches)
+
+pub spec fn all_lost_in(stretches: [Stretch]) -> Int {
+  stretches.sum(stretch => {
+    if stretch.first is none and stretch.second is none {
+      0
+    } else {
+      stretch.span.to - stretch.span.from
+    }
+  })
+}
+
+pub spec fn lost_in(stretches: [Stretch], cause: Cause) -> Int {
+  stretches.sum(stretch => {
+    if pair_cause(stretch.first, stretch.second) == cause {
+      stretch.span.to - stretch.span.from
+    } else {
+      0
+    }
+  })
+}
 
 // The first cause in the table that either station has.
 pub spec fn pair_cause(first: Cause?, second: Cause?) -> Cause? {
@@ -98,6 +120,8 @@ pub fn find(first: Timeline<Cause?>, second: Timeline<Cause?>, span: Span) -> Ov
 
   var stretches = List<Stretch>(), tally = Tally.new(), from = span.from
   while from < span.to {
+    invariant every cause: Cause { tally.lost_to(cause) == lost_in(stretches, cause) }
+    invariant tally.lost() == all_lost_in(stretches)
     invariant tally.usable == seconds_with(none, first, second, span.from, from)
     invariant every cause: Cause {
       tally.lost_to(cause) == seconds_with(cause, first, second, span.from, from)

@@ -1,5 +1,6 @@
 // Adds up a session's observations, and writes out the totals.
 import unicode { Align }
+import ./overlap
 import ./report { pair_name }
 import ./schedule { Observation }
 import ./session { Pair, Rebuilt }
@@ -27,6 +28,18 @@ pub type Summary {
   casualties: List<Casualties>,  // One for each cause.
   delays: List<Delay> = [],
 }
+  // The rows by pair add up to the total, in every column.
+  claim @by_pair.values().sum(row => row.scheduled) == @total.scheduled
+  claim @by_pair.values().sum(row => row.usable) == @total.usable
+  claim every cause: Cause {
+    @by_pair.values().sum(row => row.lost_to(cause)) == @total.lost_to(cause)
+  }
+  // So do the rows by station, with "both of a pair".
+  claim every cause: Cause {
+    @lost_alone.values().sum(row => row.lost_to(cause)) + @lost_by_both.lost_to(cause)
+      == @total.lost_to(cause)
+  }
+  claim @lost_alone.values().sum(row => row.lost()) + @lost_by_both.lost() == @total.lost()
 
 pub fn Summary.new() -> Summary {
   Summary {
@@ -57,7 +70,16 @@ fn Summary.add_pair(edit self, observation: Observation, pair: Pair) {
   @total.add(tally)
   @by_pair.get_or_insert((first, second), Tally.new()).add(tally)
 
-  for stretch in pair.overlap.stretches {
+  stretches = pair.overlap.stretches
+  for index, stretch in stretches {
+    invariant every each: Cause {
+      @lost_alone.values().sum(row => row.lost_to(each)) + @lost_by_both.lost_to(each)
+        == (old @total).lost_to(each) + overlap.lost_in(stretches[..index], each)
+    }
+
+    invariant @lost_alone.values().sum(row => row.lost()) + @lost_by_both.lost()
+      == (old @total).lost() + overlap.all_lost_in(stretches[..index])
+
     cause = stretch.cause() else continue
     if stretch.first is not none and stretch.second is not none {
       @lost_by_both.count(cause, stretch.span.size())
