@@ -10,6 +10,15 @@ pub data Observation {
   stations: List<Text>,  // They're sorted, so that a pair is always named the same way.
 } where span.from < span.to
 
+pub spec fn Observation.has_pair(self, a: Text, b: Text) -> Bool {
+  a < b and @stations.has(a) and @stations.has(b)
+}
+
+// The seconds that are scheduled for all of its pairs together.
+pub spec fn Observation.pair_seconds(self) -> Int {
+  @stations.size * (@stations.size - 1) / 2 * @span.size()
+}
+
 pub type Schedule {
   pub readonly observations: List<Observation>,
   pub readonly stations: List<Text>,

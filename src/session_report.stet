@@ -1,8 +1,9 @@
 // Takes a session through its whole schedule, and writes each part of the report when it's ready.
 import ./report
-import ./schedule { Schedule }
-import ./session { Logs, Session }
+import ./schedule { Observation, Schedule }
+import ./session { Logs, Rebuilt, Session }
 import ./summary { Summary }
+import ./tally { Tally }
 
 pub fn write<E>(plan: Schedule, take logs: Logs, only_totals: Bool, print: fn(Str) fails E) {
   // What's printed of an observation comes from each station's own log and earlier observations.
@@ -12,15 +13,60 @@ pub fn write<E>(plan: Schedule, take logs: Logs, only_totals: Bool, print: fn(St
     }
   }
 
+  // The totals that are printed are those of the whole schedule.
+  claim before Summary.text(totals) { are_totals_of(totals, plan.observations, old logs) }
+
   var session = Session.new(plan.stations, logs), summary = Summary.new()
   for index, observation in plan.observations {
     invariant identical(session.logs, old logs) and session.done == plan.observations[..index]
+    invariant are_totals_of(summary, plan.observations[..index], old logs)
 
+    spec earlier = plan.observations[..index]
     rebuilt = session.rebuild(observation)
-    prove rebuilt.is_true_to(old logs, plan.observations[..index], observation)
+    prove rebuilt.is_true_to(old logs, earlier, observation)
+    spec before = summary
     summary.add(observation, rebuilt)
+    proof totals_grow(before, summary, rebuilt, old logs, earlier, observation)
+    prove identical(earlier + [observation], plan.observations[..index + 1])
     if not only_totals { print(report.describe(observation, rebuilt)) }
   }
 
   print(summary.text())
+}
+
+// Whether the total has the seconds of these observations, and each pair's row has those that were
+// scheduled for it, of which the usable ones are those that both its dishes observed.
+spec fn are_totals_of(summary: Summary, observations: [Observation], logs: Logs) -> Bool {
+  summary.total.scheduled == observations.sum(observation => observation.pair_seconds())
+    and every a: Text {
+      every b: Text { is_row_of(summary.row(a, b), a, b, observations, logs) }
+    }
+}
+
+spec fn is_row_of(row: Tally, a: Text, b: Text, observations: [Observation], logs: Logs) -> Bool {
+  joint = observations.filter(observation => observation.has_pair(a, b))
+  row.scheduled == joint.sum(observation => observation.span.size())
+    and row.usable == joint.sum(observation => session.usable_seconds(logs, a, b, observation))
+}
+
+proof fn totals_grow(
+  before: Summary,
+  after: Summary,
+  rebuilt: Rebuilt,
+  logs: Logs,
+  earlier: [Observation],
+  observation: Observation,
+) {
+  require are_totals_of(before, earlier, logs), after.has_added(before, observation, rebuilt.pairs)
+  require rebuilt.is_true_to(logs, earlier, observation), schedule.is_line_up(observation.stations)
+  claim are_totals_of(after, earlier + [observation], logs)
+
+  session.pairs_have_every_second(rebuilt, logs, earlier, observation)
+  prove every a: Text {
+    every b: Text {
+      is_row_of(after.row(a, b), a, b, earlier + [observation], logs)
+    }
+  } by {
+    session.pair_has_its_seconds(rebuilt, logs, earlier, observation, a, b)
+  }
 }

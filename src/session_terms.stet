@@ -117,3 +117,78 @@ spec fn Pair.is_followed_by(self, count: Int, first: Int, second: Int) -> Bool {
     first == @first + 1 and second == @first + 2
   }
 }
+
+// Those of an observation's pairs that are of stations `a` and `b`.
+pub spec fn named(pairs: [Pair], observation: Observation, a: Text, b: Text) -> List<Pair> {
+  stations = observation.stations
+  pairs.filter(pair => stations.get(pair.first) == a and stations.get(pair.second) == b)
+}
+
+spec fn placed(pairs: [Pair], first: Int, second: Int) -> List<Pair> {
+  pairs.filter(pair => pair.first == first and pair.second == second)
+}
+
+// Stepping through the pairs reaches each of those before (first, second) once.
+proof fn count_pairs(pairs: [Pair], count: Int, first: Int, second: Int) {
+  require leads_to(pairs, count, first, second)
+  require every pair in pairs { pair.first < pair.second < count }
+  claim 2 * pairs.size == first * (2 * count - first - 1) + 2 * (second - first - 1)
+  claim every j in 0..count {
+    every i in 0..j {
+      placed(pairs, i, j).size == Int(i < first or (i == first and j < second))
+    }
+  }
+
+  if pairs.last() is some(last) {
+    count_pairs(pairs[..pairs.size - 1], count, last.first, last.second)
+  }
+}
+
+pub proof fn pairs_have_every_second(
+  rebuilt: Rebuilt,
+  logs: Logs,
+  earlier: [Observation],
+  observation: Observation,
+) {
+  require rebuilt.is_true_to(logs, earlier, observation), schedule.is_line_up(observation.stations)
+  claim rebuilt.pairs.sum(pair => pair.overlap.tally.scheduled) == observation.pair_seconds()
+
+  count = observation.stations.size
+  count_pairs(rebuilt.pairs, count, count - 1, count)
+  prove rebuilt.pairs.size == count * (count - 1) / 2
+  prove rebuilt.pairs.sum(pair => pair.overlap.tally.scheduled)
+    == rebuilt.pairs.size * observation.span.size()
+}
+
+pub proof fn pair_has_its_seconds(
+  rebuilt: Rebuilt,
+  logs: Logs,
+  earlier: [Observation],
+  observation: Observation,
+  a: Text,
+  b: Text,
+) {
+  require rebuilt.is_true_to(logs, earlier, observation), schedule.is_line_up(observation.stations)
+
+  spec own = named(rebuilt.pairs, observation, a, b)
+  claim own.sum(pair => pair.overlap.tally.scheduled)
+    == if observation.has_pair(a, b) { observation.span.size() } else { 0 }
+  claim own.sum(pair => pair.overlap.tally.usable)
+    == if observation.has_pair(a, b) { usable_seconds(logs, a, b, observation) } else { 0 }
+
+  stations = observation.stations
+  count_pairs(rebuilt.pairs, stations.size, stations.size - 1, stations.size)
+  if a < b and stations.find(a) is some(i) and stations.find(b) is some(j) {
+    prove i < j
+    prove every k, name in stations { (name == a) == (k == i) and (name == b) == (k == j) }
+    filter_same(
+      rebuilt.pairs,
+      pair => stations.get(pair.first) == a and stations.get(pair.second) == b,
+      pair => pair.first == i and pair.second == j,
+    )
+    prove own.size == 1
+    prove rebuilt.pairs.has(own[0]) and own[0].first == i and own[0].second == j
+  } else {
+    prove own.size == 0
+  }
+}

@@ -19,7 +19,7 @@ fn Casualties.lost_count(self) -> Int { @lost.map((_, pairs) => pairs.size).sum(
 data Delay { station: Text, observation: Text, own: Int, carried: Int, carry_over: CarryOver? }
 
 pub type Summary {
-  total: Tally,
+  pub readonly total: Tally,
   by_pair: Map<(Text, Text), Tally> = Map(),
   // Each lost second is in just one of these two.
   lost_alone: Map<Text, Tally> = Map(),
@@ -41,7 +41,14 @@ pub type Summary {
   }
   claim @lost_alone.values().sum(row => row.lost()) + @lost_by_both.lost() == @total.lost()
 
+pub spec fn Summary.row(self, a: Text, b: Text) -> Tally { @by_pair.get((a, b)) else Tally.new() }
+
 pub fn Summary.new() -> Summary {
+  claim result.total.scheduled == 0
+  claim every a: Text {
+    every b: Text { result.row(a, b).scheduled == 0 }
+  }
+
   Summary {
     total: Tally.new(),
     lost_by_both: Tally.new(),
@@ -49,8 +56,35 @@ pub fn Summary.new() -> Summary {
   }
 }
 
+// Whether the total and each pair's row have grown by just the seconds of `pairs`.
+pub spec fn Summary.has_added(
+  self,
+  before: Summary,
+  observation: Observation,
+  pairs: [Pair],
+) -> Bool {
+  @total.scheduled == before.total.scheduled + pairs.sum(pair => pair.overlap.tally.scheduled)
+    and every a: Text {
+      every b: Text {
+        @row(a, b).scheduled
+            == before.row(a, b).scheduled
+              + session.named(pairs, observation, a, b).sum(pair => pair.overlap.tally.scheduled)
+          and @row(a, b).usable
+            == before.row(a, b).usable
+              + session.named(pairs, observation, a, b).sum(pair => pair.overlap.tally.usable)
+      }
+    }
+}
+
 pub fn Summary.add(edit self, observation: Observation, rebuilt: Rebuilt) {
-  for pair in rebuilt.pairs { @add_pair(observation, pair) }
+  claim @has_added(old self, observation, rebuilt.pairs)
+
+  for index, pair in rebuilt.pairs {
+    invariant @has_added(old self, observation, rebuilt.pairs[..index])
+
+    @add_pair(observation, pair)
+  }
+
   for index, visit in rebuilt.visits { @add_visit(observation, observation.stations[index], visit) }
 }
 
@@ -64,6 +98,8 @@ fn Summary.add_visit(edit self, observation: Observation, station: Str, visit: V
 }
 
 fn Summary.add_pair(edit self, observation: Observation, pair: Pair) {
+  claim @has_added(old self, observation, [pair])
+
   first = observation.stations[pair.first]
   second = observation.stations[pair.second]
   tally = pair.overlap.tally
