@@ -99,3 +99,22 @@ test "a stray CR at either end of a line hides nothing, and is let through" {
   plain = log_of(["00 note", "01 fault x", "08 note"])
   expect read(plain.replace("\n", each("\r\r\n", "\n\r"))).states == read(plain).states
 }
+
+test "a leap second is read as the second after it" {
+  log = "station Ht\n2016-12-31T23:59:50Z note\nWHEN fault x\n2017-01-01T00:00:09Z note"
+  expect read(log.replace("WHEN", "2016-12-31T23:59:60Z")).states
+    == read(log.replace("WHEN", "2017-01-01T00:00:00Z")).states
+  expect mistake_in("station Ht\n2016-12-31T23:59:60.5Z idle\n2017-01-01T00:00:00.2Z idle")
+    == "3: the time is earlier than that of line 2"
+}
+
+test "a time that has no zone, doesn't exist or is out of range isn't guessed at" {
+  stamp = each(
+    "2027-01-05T17:00:00",
+    "2027-02-29T17:00:00Z",
+    "2027-01-05T17:00:60Z",
+    "0000-01-01T00:00:00+02:00",
+    "9999-12-31T23:59:59-05:00",
+  )
+  expect mistake_in("station Ht\n{stamp} idle").starts_with("2: '{stamp}' isn't a time")
+}
