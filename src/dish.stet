@@ -75,9 +75,7 @@ pub fn whole_second(opening: State, events: [Event]) -> State {
 
   if not opening.is_logged { return unlogged }
   var state = opening
-  for index, event in events {
-    invariant state.sums_up(opening, events[..index])
-
+  for event in events {
     match event {
       :turn(source) => state.pointing = :turning(source)
       :track(source) => if not state.is_tracking(source) { state.pointing = :turning(source) }

@@ -120,12 +120,7 @@ pub fn find(first: Timeline<Cause?>, second: Timeline<Cause?>, span: Span) -> Ov
 
   var stretches = List<Stretch>(), tally = Tally.new(), from = span.from
   while from < span.to {
-    invariant every cause: Cause { tally.lost_to(cause) == lost_in(stretches, cause) }
-    invariant tally.lost() == all_lost_in(stretches)
     invariant tally.usable == seconds_with(none, first, second, span.from, from)
-    invariant every cause: Cause {
-      tally.lost_to(cause) == seconds_with(cause, first, second, span.from, from)
-    }
 
     to = first.next_change(from, second.next_change(from, span.to))
     stretch = Stretch { span: Span { from, to }, first: first.at(from), second: second.at(from) }

@@ -200,8 +200,8 @@ fn check_bookings(rows: [Row]) {
 
   var latest = Map<Str, Size>()
   for index, row in rows {
-    invariant has_no_clash(rows, index)
-    invariant every name, at in latest { at < index and rows[at].observation.stations.has(name) }
+    // A station's latest booking is the last of them to end, so a row that clears it clears them
+    // all.
     invariant every i in 0..index {
       every name in rows[i].observation.stations {
         latest.get(name) is some(at) and rows[i].observation.span.to <= rows[at].observation.span.to

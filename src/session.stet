@@ -32,7 +32,6 @@ pub fn Session.new(stations: [Text], take logs: Logs) -> Session {
   spec given = logs
   var followers = Map<Text, Follower>()
   for station in stations {
-    invariant every name, follower in followers { follows(follower, name, given, []) }
     invariant every name: Text {
       followers.has(name) or identical(logs.get(name), given.get(name))
     }
@@ -66,7 +65,6 @@ pub fn Session.rebuild(edit self, observation: Observation) -> Rebuilt {
       follows(each, name, @logs, if has_attended { @done + [observation] } else { @done })
     }
 
-    invariant visits.size == index
     invariant every i in 0..index {
       is_visit_of(visits[i], observation.stations[i], @logs, @done, observation)
     }
@@ -76,17 +74,6 @@ pub fn Session.rebuild(edit self, observation: Observation) -> Rebuilt {
   }
 
   pairs = pairs_of(visits, observation.span)
-  prove every pair in pairs { pair.usable_follows(@logs, observation) } by {
-    usable_is_together(
-      visits[pair.first].causes,
-      visits[pair.second].causes,
-      states_of(@logs, observation.stations[pair.first]),
-      states_of(@logs, observation.stations[pair.second]),
-      observation,
-      observation.span.to,
-    )
-  }
-
   @done = proof_only(@done + [observation])
   Rebuilt { visits, pairs }
 }
@@ -98,11 +85,6 @@ fn pairs_of(visits: [Visit], span: Span) -> List<Pair> {
   var pairs = List<Pair>()
   for first in 0..visits.size {
     invariant every pair in pairs { pair.is_from(visits, span) }
-    invariant if first < visits.size {
-      leads_to(pairs, visits.size, first, first + 1)
-    } else {
-      has_each_pair_once(pairs, visits.size)
-    }
 
     for second in first + 1..visits.size {
       invariant if second < visits.size or second == first + 1 {

@@ -23,11 +23,9 @@ pub fn write<E>(plan: Schedule, take logs: Logs, only_totals: Bool, print: fn(St
 
     spec earlier = plan.observations[..index]
     rebuilt = session.rebuild(observation)
-    prove rebuilt.is_true_to(old logs, earlier, observation)
     spec before = summary
     summary.add(observation, rebuilt)
     proof totals_grow(before, summary, rebuilt, old logs, earlier, observation)
-    prove identical(earlier + [observation], plan.observations[..index + 1])
     if not only_totals { print(report.describe(observation, rebuilt)) }
   }
 

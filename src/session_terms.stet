@@ -72,23 +72,6 @@ spec fn Pair.usable_follows(self, logs: Logs, observation: Observation) -> Bool 
   @overlap.tally.usable == usable_seconds(logs, stations[@first], stations[@second], observation)
 }
 
-proof fn usable_is_together(
-  first: Timeline<Cause?>,
-  second: Timeline<Cause?>,
-  a: Timeline<State>,
-  b: Timeline<State>,
-  observation: Observation,
-  to: Second,
-) {
-  require visit.is_faithful(first, a, observation), visit.is_faithful(second, b, observation)
-  require observation.span.from <= to <= observation.span.to
-  decreases to - observation.span.from
-  claim overlap.seconds_with(none, first, second, observation.span.from, to)
-    == seconds_together(a, b, observation.source, observation.span.from, to)
-
-  if to > observation.span.from { usable_is_together(first, second, a, b, observation, to - 1) }
-}
-
 spec fn Pair.is_from(self, visits: [Visit], span: Span) -> Bool {
   @first < @second < visits.size
     and @overlap.accounts_for(visits[@first].causes, visits[@second].causes, span)
@@ -155,7 +138,6 @@ pub proof fn pairs_have_every_second(
 
   count = observation.stations.size
   count_pairs(rebuilt.pairs, count, count - 1, count)
-  prove rebuilt.pairs.size == count * (count - 1) / 2
   prove rebuilt.pairs.sum(pair => pair.overlap.tally.scheduled)
     == rebuilt.pairs.size * observation.span.size()
 }

@@ -36,6 +36,7 @@ pub fn read(text: Str) -> StationLog {
       entries.is_empty() and lines[..index].count(each => has_content(each)) == 0
     }
 
+    // Each entry is only compared with the one before, but the replay relies on the whole order.
     invariant is_in_order(entries)
 
     line = index + 1

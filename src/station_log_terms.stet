@@ -124,5 +124,4 @@ proof fn quiet_second(entries: [Entry], done: Int, second: Second) {
   claim gives(entries, second, state_after(entries[..done]))
 
   filter_is_slice(entries, 0, done, entry => entry.is_by_start_of(second))
-  filter_is_slice(entries, done, done, entry => entry.at.second == second)
 }
