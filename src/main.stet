@@ -72,13 +72,16 @@ fn read_logs(files: [cli.File], stations: [Text]) -> Logs {
 
 fn run(options: Options) {
   plan = read_schedule(options.schedule)
-  logs = read_logs(options.logs, plan.stations)
+  var logs = read_logs(options.logs, plan.stations)
   for station in plan.stations {
     if logs.has(station) { continue }
     io.print_error("samestar: warning: there's no log of {station}, so all its pairs are lost")
   }
 
-  io.with_stdout(print => session_report.write(plan, logs, options.summary, text => print(text)))
+  io.with_stdout(print => {
+    // A plain `logs` would be copied here, which takes half as much memory again.
+    session_report.write(plan, replace(edit logs, Map()), options.summary, text => print(text))
+  })
 }
 
 fn main() -> u8 {
