@@ -8,7 +8,9 @@
    VEX or sked schedules and Field System logs have to be converted first.
 3. **When has a late arrival "carried over"?** We say so only when a dish was late for one
    observation, stayed on it past its scheduled end, and was then late for its next. A dish that gives
-   up on time and is late again has two separate late arrivals.
+   up on time and is late again has two separate late arrivals. So a dish that's stuck on one source
+   through several observations carries its delay into the next one only. After that it's just "late",
+   since it never aimed at the observations in between. Should those count as carried over too?
 4. **Whose cause counts when both stations lose a second for different reasons?** The one that comes
    first in a fixed order of causes. The report still shows both.
 
@@ -43,4 +45,6 @@
 - Lateness during a fault counts as the fault, but the delay can still carry over.
 - If two causes cost a pair equally, it's counted under the one that's first in README.md's table.
 - Shares are rounded down, so 100.0% means that nothing was lost.
-- A leap second is read as the second after it.
+- A dish only stayed on an observation if it was already aimed at its source in its last second.
+- A leap second is read as the second after it, so `23:59:60.5` followed by `00:00:00.2` is refused as
+  out of order.

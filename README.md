@@ -60,7 +60,8 @@ no fault. Otherwise it's counted once, under the first of these that applies to 
 | not recording | was on the source, with its recorder off |
 
 A delay **carries over** when a dish is late for one observation, stays on it past its scheduled end,
-and is then late for its next, without catching up or standing idle in between. It passes on the time
+and is then late for its next, without catching up, standing idle or going off source in between. To
+stay on an observation is to keep turning to its source or tracking it. The dish passes on the time
 that it stayed, but no more than it was late by. In the example, Ht is 20 s late for 001 and stays 20 s
 longer, so of its 25 s of lateness for 002, the first 20 are carried over. The report traces each chain
 of delays to the observation where it began.
@@ -69,18 +70,54 @@ In the totals, a *pair* is two dishes in one observation. It's *complete* if it 
 it has no usable second, and otherwise *cut short*. It's counted under the cause that cost it the most.
 
 ## What's proved, and what's tested
-Given the state of each dish in each second, these are proved:
-- Every pair of an observation's stations is worked out exactly once.
-- A pair's usable seconds are exactly those in which both dishes were tracking the observation's
-  source and recording without a fault, in time that both logs cover.
-- A pair's usable and lost seconds add up to the observation's length, and any total of them adds up
-  too.
-- Each second that a pair lost is counted under just one cause, even if both stations lost it.
-- A second is only called carried over if the dish had missed the start of its previous observation,
-  and no more seconds carry over than it had missed.
+The proofs start from the schedule's rows and the logs' lines, and end at the numbers that are handed
+over to be printed. They cover the runs that finish.
 
-The rest is only tested: reading the files into those states, which cause a station's lost second
-gets, gathering the totals, and printing. On made-up sessions, the report is compared with a slow model
-that works out each second on its own. The lists of late arrivals and of lost pairs, and the messages
-for bad input, are tested by examples. A month of 30 stations, which is 19 million pairs, takes about
-3 s and 400 MB.
+**Logs**
+- No line is skipped: apart from blank lines and comments, one names the station, and each of the
+  others becomes an entry. Lines end at LF or CR LF. Refusing other line breaks is only tested, and so
+  is reading a line's time and words.
+- A dish's state in each second is the one that its log's entries give it. It counts as observing just
+  when they show it tracking the source and recording without a fault for all of that second, and
+  never before the first entry or after the last.
+- Each log is kept under the station that it names, and each station is judged by its own. One with no
+  log observes nothing. The call in main that joins these two steps is only tested.
+
+**The schedule**
+- It has each row that was read once, in order of their starts, and no station is in two observations
+  at once or listed twice in one. Only a real clash is refused as one. Reading the CSV into rows is
+  only tested.
+
+**Pairs**
+- Every pair of an observation's stations is worked out exactly once.
+- A pair's usable seconds are exactly those in which both dishes were observing the observation's
+  source, and its usable and lost seconds add up to the observation's length.
+- Each second that a pair lost is counted under just one cause, which one of its stations had, even if
+  both lost it. That two stations' causes rank as in the table above is only tested.
+
+**Causes**
+- Each second that a station lost has the cause that the table above gives it.
+- A delay carries over when the rule above says so, and only then.
+- No more seconds carry over than the previous observation lost to lateness or a fault. None do if the
+  dish wasn't aimed at that observation's source as it ended, or has since stood idle or caught up.
+- The observation that a delay came from is the station's previous one. Where a chain of delays began
+  is only tested.
+
+**Totals**
+- The scheduled seconds, in all and in each pair's row, are the schedule's. A row's usable seconds are
+  those of them that both its dishes observed, and the rest are lost.
+- The rows by pair add up to the totals. The rows by station, with "both of a pair", add up to the
+  seconds lost. Both hold for each cause too.
+- Which station's row and which cause's column a lost second is added to is only tested. So are the
+  counts of complete, cut short and lost pairs, the shares, and the lists of late arrivals and of lost
+  pairs.
+
+**The tests** also cover the printing, and that good files are accepted. They compare the whole report,
+apart from its spacing, with that of a slow model that works out each second on its own. Their made-up
+sessions have up to six stations, observations at once and missing logs. The spacing, the exit codes
+and the messages for bad input are tested by examples.
+
+**At run time,** indexes and sums that the compiler hasn't proved safe are checked, and one that failed
+would stop the program.
+
+A month of 30 stations, which is 19 million pairs, takes 3 to 6 s and 400 MB.
