@@ -146,3 +146,9 @@ test "a delay is over once the dish stands idle or strays, even after the next s
   expect picture("A B", "{late}; 21 turn X; 22 turn B; 25 track B; 99 note") == "LLLLL# CoLLL#"
   expect picture("A B", "{late}; 18 turn X; 19 turn B; 25 track B; 99 note") == "LLLLL# LLLLL#"
 }
+
+test "a dish that reached the source of both observations has caught up" {
+  leaves = each(14..20)
+  entries = "0 turn A; 13 track A; {leaves} turn A; 22 track A; 99 note"
+  expect delays([("A", 10, 16), ("A", 20, 26)], entries) == [(3, 0), (2, 0)]
+}
