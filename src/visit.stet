@@ -101,6 +101,15 @@ pub fn Follower.attend(edit self, observation: Observation) -> Visit {
     }
   }
 
+  // Nor is one blamed on an observation that had already brought the dish to this one's source.
+  claim every second in observation.span.from..observation.span.to {
+    if result.causes.at(second) == :carried_over and (old @attended).last() is some(blamed) {
+      every during in blamed.span.from..blamed.span.to {
+        if tracks(@states.at(during), blamed.source) { blamed.source != observation.source }
+      }
+    }
+  }
+
   claim if @previous is some(previous) {
     previous.source == observation.source and previous.span == observation.span
   }
