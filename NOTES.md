@@ -46,5 +46,6 @@
 - If two causes cost a pair equally, it's counted under the one that's first in README.md's table.
 - Shares are rounded down, so 100.0% means that nothing was lost.
 - A dish only stayed on an observation if it was already aimed at its source in its last second.
+- If two observations in a row are of one source, a dish that arrived for the first has caught up.
 - A leap second is read as the second after it, so `23:59:60.5` followed by `00:00:00.2` is refused as
   out of order.

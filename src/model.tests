@@ -75,6 +75,10 @@ fn Dish.is_late(self, n: Int, second: Int) -> Bool {
 fn Dish.is_carried(self, n: Int, k: Int) -> Bool {
   if n == 0 { return false }
   before = @scans[n - 1]
+  if seconds(before.from, before.to).any(second => @is_on(n - 1, second) and @is_on(n, second)) {
+    return false
+  }
+
   seconds(before.from, before.to).count(second => @is_late(n - 1, second)) > k
     and seconds(before.to, @scans[n].from + k + 1).all(second => @is_coming(n, second))
     and seconds(-1, k + 1).all(i => @looks[before.to + i].target == before.source)

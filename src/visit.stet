@@ -169,6 +169,12 @@ fn Follower.carry_over(self, observation: Observation) -> CarryOver? {
 
   previous = try @previous
 
+  // If both are of one source, a dish that arrived for the first has already caught up.
+  if previous.source == observation.source {
+    arrival = @states.first_second(previous.span, state => state.is_tracking(previous.source))
+    if arrival < previous.span.to { return none }
+  }
+
   // Once it catches up, stands idle or strays, the old delay is over.
   over = @states.first_second(
     Span { from: previous.span.to, to: observation.span.to },

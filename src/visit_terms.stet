@@ -59,6 +59,12 @@ spec fn Due.late_by(self) -> Int {
   range_list(@observation.span.from, @observation.span.to).count(second => @is_late(second))
 }
 
+spec fn Due.never_arrives(self) -> Bool {
+  every second in @observation.span.from..@observation.span.to {
+    not tracks(@states.at(second), @observation.source)
+  }
+}
+
 spec fn last_due(states: Timeline<State>, observations: [Observation]) -> Due? {
   observation = try observations.last()
   Due { states, earlier: observations[..observations.size - 1], observation }
@@ -74,12 +80,14 @@ spec fn Due.stays_for(self, seconds: Int) -> Bool {
 }
 
 // The nth second is carried over if the dish was at least n seconds late for its previous
-// observation, stayed on it that long, and has been on its way ever since.
+// observation, stayed on it that long, and has been on its way ever since. If both are of one
+// source, it mustn't have arrived for the first.
 spec fn Due.is_carried(self, second: Second) -> Bool {
   previous = last_due(@states, @earlier) else return false
   n = second + 1 - @observation.span.from
   n <= previous.late_by()
     and previous.stays_for(n)
+    and (previous.observation.source != @observation.source or previous.never_arrives())
     and every since in previous.observation.span.to..=second { @is_coming(since) }
 }
 
