@@ -3,12 +3,14 @@ import ./schedule { Observation }
 import ./seconds { Span, timestamp }
 import ./station_log { StationLog }
 
-// Reads a log whose times are seconds since 1970, as in "0 turn A; 5 track A".
+// Reads a log whose times are seconds since 1970, as in "0 turn A; 5.5 track A".
 pub fn log_of(station: Str, entries: Str) -> StationLog {
   var text = "station {station}\n"
   for entry in entries.split(';') {
-    (second, some(event)) = entry.trim().cut(' ') else panic("an entry has a time and an event")
-    text.add("{timestamp(second.to_int() else panic("a time is a number"))} {event}\n")
+    (at, some(event)) = entry.trim().cut(' ') else panic("an entry has a time and an event")
+    (second, fraction) = at.cut('.')
+    stamp = timestamp(second.to_int() else panic("a time is a number"))
+    text.add("{stamp.trim_suffix("Z")}.{fraction else "0"}Z {event}\n")
   }
 
   station_log.read(text)

@@ -152,3 +152,17 @@ test "a dish that reached the source of both observations has caught up" {
   entries = "0 turn A; 13 track A; {leaves} turn A; 22 track A; 99 note"
   expect delays([("A", 10, 16), ("A", 20, 26)], entries) == [(3, 0), (2, 0)]
 }
+
+test "a second that's partly idle or off source isn't lateness" {
+  rest = "12.5 track A; 18 turn B; 22 track B; 99 note"
+  expect picture("A B", "0 record on; {rest}") == "...### LL####"
+  expect picture("A B", "0 record on; 0 track X; {rest}") == "ooo### LL####"
+  expect picture("A", "0 record on; 0 track A; 12.1 idle; 14.5 track A; 99 note") == "##...#"
+}
+
+test "standing idle or straying for part of a second ends a delay, but moving on doesn't" {
+  late = "0 record on; 0 turn A; 13 track A"
+  rest = "18.9 turn B; 22 track B; 99 note"
+  expect picture("A B", "{late}; 18 {each("idle", "turn X")}; {rest}") == "LLL### LL####"
+  expect picture("A B", "{late}; {rest}") == "LLL### CC####"
+}
