@@ -73,6 +73,9 @@ pub fn whole_second(opening: State, events: [Event]) -> State {
 
   claim if opening.is_logged { result.sums_up(opening, events) } else { result == unlogged }
 
+  // No later move hides that the dish stood idle.
+  claim if opening.pointing is :idle or events.has(:idle) { result.pointing is :idle }
+
   if not opening.is_logged { return unlogged }
   var state = opening
   for event in events {

@@ -4,10 +4,11 @@
 pub data Line { tick: Int, verb: Text, word: Text }
 pub data Scan { name: Text, source: Text, from: Int, to: Int, stations: List<Text> }
 
-// `target` is empty if the dish is idle.
+// `target` is the last of the second's `targets`, or is empty if the dish was idle for any of it.
 data Look {
   is_logged: Bool = false,
   target: Text = "",
+  targets: List<Text> = [],
   is_tracking: Bool = false,
   is_recording: Bool = false,
   has_fault: Bool = false,
@@ -25,10 +26,12 @@ fn look(log: [Line], second: Int) -> Look {
   if not log.any(line => line.tick <= 2 * second) { return Look {} }
   if not log.any(line => line.tick >= 2 * second + 2) { return Look {} }
   moves = in_force(log, second, line => line.verb is "turn" | "track" | "idle")
-  target = moves[moves.size - 1].word
+  targets = moves.map(line => line.word)
+  target: Text = if targets.has("") { "" } else { targets[targets.size - 1] }
   Look {
     is_logged: true,
     target,
+    targets,
     is_tracking: moves.all(line => line.verb == "track" and line.word == target),
     is_recording: in_force(log, second, line => line.verb == "record")
       .all(line => line.word == "on"),
@@ -58,12 +61,10 @@ fn Dish.owes(self, n: Int, source: Str) -> Bool {
   source == before.source or (last != before.source and @owes(n - 1, last) and @owes(n - 1, source))
 }
 
-fn Dish.is_held(self, n: Int, second: Int) -> Bool {
-  not @is_on(n, second) and @owes(n, @looks[second].target)
-}
-
 fn Dish.is_coming(self, n: Int, second: Int) -> Bool {
-  @is_held(n, second) or (not @is_on(n, second) and @looks[second].target == @scans[n].source)
+  @looks[second].target != ""
+    and not @is_on(n, second)
+    and @looks[second].targets.all(target => target == @scans[n].source or @owes(n, target))
 }
 
 fn Dish.is_late(self, n: Int, second: Int) -> Bool {
