@@ -28,6 +28,8 @@
 ## Other rules
 - A `turn`, `idle`, `record off` or `fault` spoils the second that it's stamped in, even if it's undone
   at the same time.
+- Standing idle or aiming at a wrong source for any part of a second counts for all of it, and so ends
+  a delay.
 - Names are single words, and are compared exactly, so `Ht` and `HT` differ.
 - All of an observation's stations are scheduled for the same seconds, which start on a whole second.
 - Observations that start together are reported in the order of their rows.

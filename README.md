@@ -120,4 +120,4 @@ and the messages for bad input are tested by examples.
 **At run time,** indexes and sums that the compiler hasn't proved safe are checked, and one that failed
 would stop the program.
 
-A month of 30 stations, which is 19 million pairs, takes 3 to 6 s and 400 MB.
+A month of 30 stations, which is 19 million pairs, takes 3 to 8 s and 460 MB.

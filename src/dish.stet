@@ -5,6 +5,7 @@ pub type Pointing = idle | turning(source: Text) | tracking(source: Text)
 pub data State {
   is_logged: Bool = true,
   pointing: Pointing = :idle,
+  turned_from: List<Text> = [],  // The sources that it left during this second.
   is_recording: Bool = false,
   has_fault: Bool = false,
 } where is_logged or pointing is :idle
@@ -39,11 +40,20 @@ pub spec fn interrupts(event: Event, source: Str) -> Bool {
 pub spec fn State.sums_up(self, opening: State, events: [Event]) -> Bool {
   @is_logged
     and @pointing == pointing_during(opening.pointing, events)
+    and (@pointing is :idle or every source: Text {
+      @has_aimed_at(source)
+        == (opening.has_aimed_at(source) or events.has(:turn(source)) or events.has(:track(source)))
+    })
     and @is_recording == (opening.is_recording and not events.any(event => event is :record_off))
     and @has_fault == (opening.has_fault or events.any(event => event is :fault(_)))
 }
 
-// The last move counts, but a dish that arrives during a second was still turning in it.
+spec fn State.has_aimed_at(self, source: Text) -> Bool {
+  @pointing == :turning(source) or @pointing == :tracking(source) or @turned_from.has(source)
+}
+
+// A dish that stood idle for any of a second was idle in it. Otherwise the last move counts, but a
+// dish that arrives during a second was still turning in it.
 spec fn pointing_during(opening: Pointing, events: [Event]) -> Pointing {
   claim every source: Text {
     (result == :tracking(source))
@@ -54,6 +64,7 @@ spec fn pointing_during(opening: Pointing, events: [Event]) -> Pointing {
 
   last = events.last() else return opening
   before = pointing_during(opening, events[..events.size - 1])
+  if before is :idle { return :idle }
   match last {
     :turn(source) => :turning(source)
     :track(source) if before != :tracking(source) => :turning(source)
@@ -80,8 +91,8 @@ pub fn whole_second(opening: State, events: [Event]) -> State {
   var state = opening
   for event in events {
     match event {
-      :turn(source) => state.pointing = :turning(source)
-      :track(source) => if not state.is_tracking(source) { state.pointing = :turning(source) }
+      :turn(source) => state.turn_to(source)
+      :track(source) => if not state.is_tracking(source) { state.turn_to(source) }
       :idle => state.pointing = :idle
       :record_off => state.is_recording = false
       :fault(_) => state.has_fault = true
@@ -90,6 +101,12 @@ pub fn whole_second(opening: State, events: [Event]) -> State {
   }
 
   state
+}
+
+fn State.turn_to(edit self, source: Text) {
+  target = @target() else return  // The second stays an idle one.
+  if target != source { @turned_from.push(target) }
+  @pointing = :turning(source)
 }
 
 pub fn State.is_tracking(self, source: Str) -> Bool {

@@ -49,7 +49,7 @@ test "an interruption spoils its second, however short it is" {
   on = ["00 record on", "00 track A"]
   expect picture(on + ["03 fault x", "03 clear x", "08 note"]) == "###!####"
   expect picture(on + ["03 record off", "03 record on", "08 note"]) == "###-####"
-  expect picture(on + ["03.1 idle", "03.2 track A", "08 note"]) == "###>####"
+  expect picture(on + ["03.1 idle", "03.2 track A", "08 note"]) == "###.####"
   expect picture(on + ["03 track A", "04.5 record on", "08 note"]) == "########"
 }
 

@@ -245,6 +245,7 @@ fn Follower.arrival(self, observation: Observation) -> Second {
 
 // Whether the dish is following the schedule but isn't on `source` yet.
 fn Follower.is_behind(self, state: State, source: Str) -> Bool {
+  if state.turned_from.any(left => left != source and not @backlog.has(left)) { return false }
   @is_held_up(state, source) or (state.target() == source and not state.is_tracking(source))
 }
 

@@ -40,8 +40,13 @@ spec fn owes(states: Timeline<State>, observations: [Observation], source: Text)
       and owes(states, before, source))
 }
 
-// Whether it's turning to the source, or is still busy with an earlier one.
+// Whether it's turning to the source, or is still busy with an earlier one, for all of a second.
 spec fn Due.is_coming(self, second: Second) -> Bool {
+  has_strayed = any left in @states.at(second).turned_from {
+    left != @observation.source and not owes(@states, @earlier, left)
+  }
+
+  if has_strayed { return false }
   match @states.at(second).pointing {
     :idle => false
     :turning(target) => target == @observation.source or owes(@states, @earlier, target)
