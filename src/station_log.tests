@@ -104,8 +104,18 @@ test "a leap second is read as the second after it" {
   log = "station Ht\n2016-12-31T23:59:50Z note\nWHEN fault x\n2017-01-01T00:00:09Z note"
   expect read(log.replace("WHEN", "2016-12-31T23:59:60Z")).states
     == read(log.replace("WHEN", "2017-01-01T00:00:00Z")).states
-  expect mistake_in("station Ht\n2016-12-31T23:59:60.5Z idle\n2017-01-01T00:00:00.2Z idle")
+}
+
+test "entries in a leap second come before those of the second after it" {
+  leap = "2016-12-31T23:59:60.5Z"
+  after = "2017-01-01T00:00:00.2Z"
+  expect mistake_in("station Ht\n{leap} idle\n{after} idle") == "none"
+  expect mistake_in("station Ht\n{after} fault x\n{leap} clear x")
     == "3: the time is earlier than that of line 2"
+
+  log = read("station Ht\n{leap} track A\n{leap} record on\n2017-01-01T00:00:09Z note")
+  midnight = read_instant(after, 1).second
+  expect [midnight - 1, midnight].map(second => symbol(log.states.at(second))) == ["?", "#"]
 }
 
 test "a time that has no zone, doesn't exist or is out of range isn't guessed at" {
