@@ -49,5 +49,5 @@
 - Shares are rounded down, so 100.0% means that nothing was lost.
 - A dish only stayed on an observation if it was already aimed at its source in its last second.
 - If two observations in a row are of one source, a dish that arrived for the first has caught up.
-- A leap second is read as the second after it, so `23:59:60.5` followed by `00:00:00.2` is refused as
-  out of order.
+- A leap second is never counted. Its entries keep their order, and take effect as the next second
+  starts, which they can spoil like those that are stamped in it. A start in it moves to the next too.

@@ -22,10 +22,15 @@ pub fn read_name(text: Str, kind: Str, line: Int) -> Text {
   text
 }
 
-// `nanos` is how far into that second the instant is.
-pub data Instant { second: Second, nanos: Size }
+const nanos_per_second = 1_000_000_000
+
+// `nanos` is how far into that second the instant is. A leap second has no number of its own, so
+// its instants belong to the next second, and come before its start: their `nanos` are negative.
+pub data Instant { second: Second, nanos: Int }
 
 Instant is Ordered
+
+pub fn Instant.is_whole_second(self) -> Bool { @nanos % nanos_per_second == 0 }
 
 pub fn read_instant(text: Str, line: Int) -> Instant {
   stamp = time.Timestamp.parse(text) catch _ {
@@ -33,7 +38,8 @@ pub fn read_instant(text: Str, line: Int) -> Instant {
   }
 
   (second, nanos) = stamp.to_parts()
-  Instant { second, nanos }
+  is_leap = text[17..19] == "60"
+  Instant { second, nanos: if is_leap { nanos - nanos_per_second } else { nanos } }
 }
 
 expect read_instant("1970-01-01T02:00:01.25+02:00", 1) == Instant { second: 1, nanos: 250_000_000 }

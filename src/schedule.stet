@@ -122,7 +122,7 @@ fn read_row(reader: csv.Reader) -> Observation {
 
 fn read_span(start_text: Str, length_text: Str, line: Int) -> Span {
   start = read_instant(start_text, line)
-  if start.nanos != 0 {
+  if not start.is_whole_second() {
     fail Mistake { line, message: "the start has to be a whole second" }
   }
 

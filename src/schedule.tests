@@ -31,6 +31,11 @@ test "a spreadsheet's export is read, with its columns in any order" {
   expect read(text).observations[0].span == Span { from: 0, to: 30 }
 }
 
+test "a start on a leap second is read as the second after it" {
+  expect read(header + "a,X,2016-12-31T23:59:60Z,60,Ht Wz").observations
+    == read(header + "a,X,2017-01-01T00:00:00Z,60,Ht Wz").observations
+}
+
 test "observations may overlap only if they share no station" {
   first = "a,X,2027-01-05T17:00:00Z,60,Ht Wz\n"
   expect mistake_in(first + "b,Y,2027-01-05T17:00:00Z,60,Ho Kk") == "none"

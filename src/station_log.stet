@@ -160,7 +160,7 @@ fn Station.play_second(edit self, entries: [Entry], from: Size, to: Size) -> Sta
     invariant every i in 0..index { entries[i].is_by_start_of(second) == (i < opened) }
 
     @apply(entries[index])
-    if entries[index].at.nanos == 0 {
+    if entries[index].at.nanos <= 0 {
       opening = @state()
       spec opened = index + 1
     }

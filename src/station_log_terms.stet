@@ -35,7 +35,7 @@ spec fn covers(entries: [Entry], second: Second) -> Bool {
 }
 
 spec fn Entry.is_by_start_of(self, second: Second) -> Bool {
-  @at.second < second or (@at.second == second and @at.nanos == 0)
+  @at.second < second or (@at.second == second and @at.nanos <= 0)
 }
 
 spec fn by_start_of(entries: [Entry], second: Second) -> [Entry] {
