@@ -79,3 +79,13 @@ test "a schedule whose totals wouldn't fit is refused" {
   expect mistake_in("a,X,0001-01-01T00:00:00Z,300000000000,{stations}")
     == "2: the schedule has too many seconds to count"
 }
+
+test "ditto marks don't make an observation vanish" {
+  text = """
+    observation,source,start,seconds,stations,note
+    a,X,2027-01-05T17:00:00Z,60,Ht Wz,windy
+    b,X,2027-01-05T17:01:00Z,60,Ht Wz,"
+    c,X,2027-01-05T17:02:00Z,60,Ht Wz,"
+    """
+  expect read(text) fails Mistake { line: 3, message: "a quote runs on into another row" }
+}
