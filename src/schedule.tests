@@ -1,7 +1,9 @@
 const header = "observation,source,start,seconds,stations\n"
 
-fn mistake_in(rows: Str) -> Text {
-  _ = read(header + rows) catch e { return "{e.line}: {e.message}" }
+fn mistake_in(rows: Str) -> Text { mistake_in_file(header + rows) }
+
+fn mistake_in_file(text: Str) -> Text {
+  _ = read(text) catch e { return "{e.line}: {e.message}" }
   "none"
 }
 
@@ -88,4 +90,32 @@ test "ditto marks don't make an observation vanish" {
     c,X,2027-01-05T17:02:00Z,60,Ht Wz,"
     """
   expect read(text) fails Mistake { line: 3, message: "a quote runs on into another row" }
+}
+
+// A schedule of three observations. `extra` has more cells for the header and each row, which go in
+// at `position`.
+fn with_cells(position: Int, extra: [Text]) -> Text {
+  var text = ""
+  for row, added in extra {
+    line: Text = if row == 0 { header.trim() } else { "{row},X,2027-01-05T17:0{row}:00Z,60,Ht Wz" }
+    var cells = line.split(',').map(cell => copy cell)
+    cells.insert(position, added)
+    text.add("{cells.join(",")}\n")
+  }
+
+  text
+}
+
+test "no two stray quotes hide a row, wherever they are" {
+  var notes: List<Text> = ["note", "", "", ""]
+  opens = each(0..3)
+  notes[opens] = each(`"`, `"windy`)
+  notes[each(opens + 1..4)] = each(`"`, `off by 5"`)
+  text = with_cells(each(0..=5), notes).replace("\n", each("\n", "\r\n"))
+  expect mistake_in_file(text).starts_with("{opens + 1}: ")
+}
+
+test "a note may have several lines, with commas and times" {
+  note = "\"wind, rain, hail, fog,\nstowed at 2027-01-05T17:00:00Z, then cold, then dark\""
+  expect read(with_cells(each(0..=5), ["note", note, "", note])).observations.size == 3
 }
