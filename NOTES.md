@@ -39,6 +39,8 @@
 - So is a log with a lone CR, or any other line break but LF or CR LF, inside a line, even a comment.
 - So are a schedule with no observations, two observations with one name, an observation with fewer
   than two stations or with one listed twice, and a station that's in two observations at once.
+- So is a quoted cell that has swallowed a row, as two ditto marks would: one with a line break, five or
+  more commas, and a time that stands alone among them. Other cells may have several lines.
 - One `clear` ends a fault, however many times it was logged.
 - An earlier source keeps a dish "late", and not "off source", only if it's that of its previous
   observation, or of one before that which the dish hadn't got past by the previous one's end.

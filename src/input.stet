@@ -42,6 +42,11 @@ pub fn read_instant(text: Str, line: Int) -> Instant {
   Instant { second, nanos: if is_leap { nanos - nanos_per_second } else { nanos } }
 }
 
+pub fn is_time(text: Str) -> Bool {
+  _ = time.Timestamp.parse(text) catch _ { return false }
+  true
+}
+
 expect read_instant("1970-01-01T02:00:01.25+02:00", 1) == Instant { second: 1, nanos: 250_000_000 }
 expect read_instant("1970-01-01T00:00:01", 7) fails Mistake { line: 7, .. }
 expect read_name("3C\u{1b}273", "source", 7) fails Mistake { line: 7, .. }

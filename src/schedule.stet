@@ -92,6 +92,7 @@ fn stations_in(rows: [Row]) -> List<Text> {
 
 fn read_rows(text: Str) -> List<Row> {
   var reader = csv.named_reader(text, ','), rows = List<Row>()
+  check_quotes(reader.names, reader.line)
   reader.rename_columns(name => name.trim().lower_ascii())
   for column in columns {
     if not reader.names.has(column) {
@@ -100,10 +101,25 @@ fn read_rows(text: Str) -> List<Row> {
   }
 
   while reader.next() {
+    check_quotes(reader.row, reader.line)
     rows.push(Row { line: reader.line, observation: read_row(reader) })
   }
 
   rows
+}
+
+// Two stray quotes, such as ditto marks, make one cell of the rows between them.
+fn check_quotes(cells: [Text], line: Int) {
+  if cells.any(text => holds_row(text)) {
+    fail Mistake { line, message: "a quote runs on into another row" }
+  }
+}
+
+// A real note may have several lines too, so this looks for a row's commas, with a time among them.
+fn holds_row(text: Str) -> Bool {
+  text.has('\n')
+    and text.count(",") >= columns.size
+    and text.lines().any(line => line.split(',').any(part => input.is_time(part.trim())))
 }
 
 fn cell(reader: csv.Reader, column: Str) -> Str {
