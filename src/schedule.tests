@@ -119,3 +119,8 @@ test "a note may have several lines, with commas and times" {
   note = "\"wind, rain, hail, fog,\nstowed at 2027-01-05T17:00:00Z, then cold, then dark\""
   expect read(with_cells(each(0..=5), ["note", note, "", note])).observations.size == 3
 }
+
+test "two columns of notes may have one heading" {
+  text = "{header.trim()},Note,note\na,X,2027-01-05T17:00:00Z,60,Ht Wz,windy,cold"
+  expect mistake_in_file(text) == "none"
+}
