@@ -124,3 +124,19 @@ test "two columns of notes may have one heading" {
   text = "{header.trim()},Note,note\na,X,2027-01-05T17:00:00Z,60,Ht Wz,windy,cold"
   expect mistake_in_file(text) == "none"
 }
+
+test "other columns change nothing, whatever their headings" {
+  headings = ["note", " Note", "", " ", "starts"]
+  added = "{each(headings)},{each(headings)}"
+  position = each(0..=5)
+  expect read(with_cells(position, [added, "x,y"])).observations
+    == read(header + "1,X,2027-01-05T17:01:00Z,60,Ht Wz").observations
+  expect mistake_in_file(with_cells(position, [added, each("x", "x,y,z")]))
+    == "2: {csv.ErrorKind.wrong_cell_count.message()}"
+}
+
+test "a column that's read can't be there twice" {
+  heading = each("observation", "Source", " start", "seconds", "STATIONS")
+  expect mistake_in_file(with_cells(each(0..=5), [heading, "x"]))
+    == "1: two columns have the same name"
+}
