@@ -91,21 +91,31 @@ fn stations_in(rows: [Row]) -> List<Text> {
 }
 
 fn read_rows(text: Str) -> List<Row> {
-  var reader = csv.named_reader(text, ','), rows = List<Row>()
-  check_quotes(reader.names, reader.line)
-  reader.rename_columns(name => name.trim().lower_ascii())
-  for column in columns {
-    if not reader.names.has(column) {
-      fail Mistake { line: reader.line, message: "the header has no column '{column}'" }
-    }
-  }
-
+  // A named reader would refuse two columns with one heading, even ones that are ignored.
+  var reader = csv.reader(text, ','), rows = List<Row>()
+  headings = read_header(edit reader)
   while reader.next() {
-    check_quotes(reader.row, reader.line)
-    rows.push(Row { line: reader.line, observation: read_row(reader) })
+    rows.push(Row { line: reader.line, observation: read_row(headings, reader.row, reader.line) })
   }
 
   rows
+}
+
+fn read_header(edit reader: csv.Reader) -> List<Text> {
+  _ = reader.next()  // An empty file leaves a row with no cells.
+  line = reader.line
+  check_quotes(reader.row, line)
+  headings = reader.row.map(heading => heading.trim().lower_ascii())
+  for column in columns {
+    count = headings.count(heading => heading == column)
+    if count == 0 {
+      fail Mistake { line, message: "the header has no column '{column}'" }
+    }
+
+    if count > 1 { fail csv.ParseError { line, kind: :duplicate_column } }
+  }
+
+  headings
 }
 
 // Two stray quotes, such as ditto marks, make one cell of the rows between them.
@@ -122,17 +132,18 @@ fn holds_row(text: Str) -> Bool {
     and text.lines().any(line => line.split(',').any(part => input.is_time(part.trim())))
 }
 
-fn cell(reader: csv.Reader, column: Str) -> Str {
-  (reader.get(column) else panic("the header was checked")).trim()
+fn cell(headings: [Text], cells: [Text], column: Str) -> Str {
+  cells[headings.find(column) else panic("the header was checked")].trim()
 }
 
-fn read_row(reader: csv.Reader) -> Observation {
-  line = reader.line
+fn read_row(headings: [Text], cells: [Text], line: Size) -> Observation {
+  if cells.size != headings.size { fail csv.ParseError { line, kind: :wrong_cell_count } }
+  check_quotes(cells, line)
   Observation {
-    name: read_name(cell(reader, "observation"), "observation", line),
-    source: read_name(cell(reader, "source"), "source", line),
-    span: read_span(cell(reader, "start"), cell(reader, "seconds"), line),
-    stations: read_stations(cell(reader, "stations"), line),
+    name: read_name(cell(headings, cells, "observation"), "observation", line),
+    source: read_name(cell(headings, cells, "source"), "source", line),
+    span: read_span(cell(headings, cells, "start"), cell(headings, cells, "seconds"), line),
+    stations: read_stations(cell(headings, cells, "stations"), line),
   }
 }
 
