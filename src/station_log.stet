@@ -161,6 +161,8 @@ fn Station.play_second(edit self, entries: [Entry], from: Size, to: Size) -> Sta
 
     @apply(entries[index])
     if entries[index].at.nanos <= 0 {
+      // Without this step, the search for the proof takes most of a minute.
+      prove @state() == state_after(entries[..index + 1])
       opening = @state()
       spec opened = index + 1
     }
