@@ -128,3 +128,9 @@ test "a time that has no zone, doesn't exist or is out of range isn't guessed at
   )
   expect mistake_in("station Ht\n{stamp} idle").starts_with("2: '{stamp}' isn't a time")
 }
+
+test "a word too many, or an unknown one, isn't passed over" {
+  expect mistake_in("station Ht Wz").starts_with("1: a log has to begin")
+  start = each("", "turn A", "track A", "idle", "record", "record on", "record off")
+  expect mistake_in(log_of(["01 {start} failed"])).starts_with("2: expected turn SOURCE")
+}
