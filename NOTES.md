@@ -10,9 +10,19 @@
    observation, stayed on it past its scheduled end, and was then late for its next. A dish that gives
    up on time and is late again has two separate late arrivals. So a dish that's stuck on one source
    through several observations carries its delay into the next one only. After that it's just "late",
-   since it never aimed at the observations in between. Should those count as carried over too?
+   since it never aimed at the observations in between. Should those count as carried over too? So
+   far, nor does a dish that follows the whole schedule, but more than an observation's length behind.
 4. **Whose cause counts when both stations lose a second for different reasons?** The one that comes
    first in a fixed order of causes. The report still shows both.
+5. **Should a long gap end a delay?** It doesn't. A dish that's 3 s late, is left tracking that source
+   for an hour, and is then 2 s late for its next observation has those 2 s carried over. Ending it
+   would take a limit on the gap, or each dish's turning times.
+6. **Has a dish arrived if it reached the source early, and left it by the first second's end?** We say
+   no, so it's "late" until it's back, and can pass that on. It could be "off source" instead.
+7. **Should a brief halt end a delay?** Any `idle` does. So a station that always logs `idle` just before
+   `turn` never has a delay carried over.
+8. **Does a schedule's length count a leap second?** We say no, so 60 s from 23:59:30 ends at 00:00:30.
+   A dish that stops after 60 real seconds loses the last one.
 
 ## Rules that must always hold
 1. A second is usable only when both dishes were tracking the observation's source and recording,

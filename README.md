@@ -19,7 +19,8 @@ the totals. `--summary` prints only the totals. Here is one pair of one observat
         17:00:30-17:01:00  30 s  usable
 
 It exits with 0 once it has printed a report, whatever was lost, with 1 for a mistake in a file, and
-with 2 for a wrong command line or a file that can't be read.
+with 2 for a wrong command line, a file that can't be read or a report that can't be written. A closed
+pipe ends it quietly with 141.
 
 ## The files
 The **schedule** is CSV. Its rows and columns may be in any order, and other columns are ignored.
@@ -48,6 +49,7 @@ from its first entry to its last,** so end it with a `note` if the last real ent
 ## Causes
 A second is usable if, for all of it, both dishes tracked the observation's source and recorded with
 no fault. Otherwise it's counted once, under the first of these that applies to either station.
+A dish has *arrived* once it has tracked the source for a whole second of the observation.
 
 | Cause | The dish |
 |-|-|
@@ -60,11 +62,12 @@ no fault. Otherwise it's counted once, under the first of these that applies to 
 | not recording | was on the source, with its recorder off |
 
 A delay **carries over** when a dish is late for one observation, stays on it past its scheduled end,
-and is then late for its next, without catching up, standing idle or going off source in between. To
-stay on an observation is to keep turning to its source or tracking it. The dish passes on the time
-that it stayed, but no more than it was late by. In the example, Ht is 20 s late for 001 and stays 20 s
-longer, so of its 25 s of lateness for 002, the first 20 are carried over. The report traces each chain
-of delays to the observation where it began.
+and is then late for its next, without catching up, standing idle or going off source after that end.
+To stay on an observation is to keep turning to its source or tracking it. To catch up is to track the
+next one's source for a whole second, and if both are of one source, arriving for the first counts. The
+dish passes on the time that it stayed, but no more than it was late by. In the example, Ht is 20 s late
+for 001 and stays 20 s longer, so of its 25 s of lateness for 002, the first 20 are carried over. The
+report traces each chain of delays to the observation where it began.
 
 In the totals, a *pair* is two dishes in one observation. It's *complete* if it lost nothing, *lost* if
 it has no usable second, and otherwise *cut short*. It's counted under the cause that cost it the most.
@@ -76,7 +79,7 @@ over to be printed. They cover the runs that finish.
 **Logs**
 - No line is skipped: apart from blank lines and comments, one names the station, and each of the
   others becomes an entry. Lines end at LF or CR LF. Refusing other line breaks is only tested, and so
-  is reading a line's time and words.
+  are reading a line's time and words, and placing a leap second.
 - A dish's state in each second is the one that its log's entries give it. It counts as observing just
   when they show it tracking the source and recording without a fault for all of that second, and
   never before the first entry or after the last.
@@ -86,7 +89,7 @@ over to be printed. They cover the runs that finish.
 **The schedule**
 - It has each row that was read once, in order of their starts, and no station is in two observations
   at once or listed twice in one. Only a real clash is refused as one. Reading the CSV into rows is
-  only tested.
+  only tested, and so is refusing stray quotes that would hide a row.
 
 **Pairs**
 - Every pair of an observation's stations is worked out exactly once.
@@ -96,7 +99,8 @@ over to be printed. They cover the runs that finish.
   both lost it. That two stations' causes rank as in the table above is only tested.
 
 **Causes**
-- Each second that a station lost has the cause that the table above gives it.
+- Each second that a station lost has the cause that the table above gives it. NOTES.md says which
+  earlier sources make a dish late and not off source.
 - A delay carries over when the rule above says so, and only then.
 - No more seconds carry over than the previous observation lost to lateness or a fault. None do if the
   dish wasn't aimed at that observation's source as it ended, or has since stood idle or caught up.
@@ -120,4 +124,5 @@ and the messages for bad input are tested by examples.
 **At run time,** indexes and sums that the compiler hasn't proved safe are checked, and one that failed
 would stop the program.
 
-A month of 30 stations, which is 19 million pairs, takes 3 to 8 s and 460 MB.
+A month of 30 stations, which is 19 million pairs, takes 3 to 8 s and 460 MB. If every pair is lost,
+it takes 1.5 GB.
