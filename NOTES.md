@@ -10,8 +10,8 @@
    observation, stayed on it past its scheduled end, and was then late for its next. A dish that gives
    up on time and is late again has two separate late arrivals. So a dish that's stuck on one source
    through several observations carries its delay into the next one only. After that it's just "late",
-   since it never aimed at the observations in between. Should those count as carried over too? So
-   far, nor does a dish that follows the whole schedule, but more than an observation's length behind.
+   since it never aimed at the observations in between. So is a dish that follows the whole schedule,
+   but more than an observation's length behind. Should those count as carried over too?
 4. **Whose cause counts when both stations lose a second for different reasons?** The one that comes
    first in a fixed order of causes. The report still shows both.
 5. **Should a long gap end a delay?** It doesn't. A dish that's 3 s late, is left tracking that source
