@@ -1,28 +1,13 @@
 # Notes
 
 ## Open questions
-1. **Is a second usable if both dishes recorded the same source, but not the scheduled one?** SPEC.md
-   says "only when both dishes were tracking the same source". We count it as lost, since the
-   scheduled observation didn't get it. Nor is time outside an observation's schedule ever counted.
-2. **Which file formats do the stations use?** SPEC.md names none, so the program has its own two.
-   VEX or sked schedules and Field System logs have to be converted first.
-3. **When has a late arrival "carried over"?** We say so only when a dish was late for one
-   observation, stayed on it past its scheduled end, and was then late for its next. A dish that gives
-   up on time and is late again has two separate late arrivals. So a dish that's stuck on one source
-   through several observations carries its delay into the next one only. After that it's just "late",
-   since it never aimed at the observations in between. So is a dish that follows the whole schedule,
-   but more than an observation's length behind. Should those count as carried over too?
-4. **Whose cause counts when both stations lose a second for different reasons?** The one that comes
-   first in a fixed order of causes. The report still shows both.
-5. **Should a long gap end a delay?** It doesn't. A dish that's 3 s late, is left tracking that source
-   for an hour, and is then 2 s late for its next observation has those 2 s carried over. Ending it
-   would take a limit on the gap, or each dish's turning times.
-6. **Has a dish arrived if it reached the source early, and left it by the first second's end?** We say
-   no, so it's "late" until it's back, and can pass that on. It could be "off source" instead.
-7. **Should a brief halt end a delay?** Any `idle` does. So a station that always logs `idle` just before
-   `turn` never has a delay carried over.
-8. **Does a schedule's length count a leap second?** We say no, so 60 s from 23:59:30 ends at 00:00:30.
-   A dish that stops after 60 real seconds loses the last one.
+1. **What if a brief halt covers the whole of a very short observation?** The second that stands in for
+   its last one is then before its start. Since such a halt ends no delay, we count that second as late
+   if the dish was on its way, and as carried over if any delay reached the observation's start. So a
+   delay can come "from" an observation whose own seconds were all lost to "idle".
+2. **Does a brief halt excuse a move in the same second?** We say no. A dish that aims at a wrong source
+   for part of an idle second has strayed, which ends its delay, though the second is lost to "idle".
+   One that turns to its next source in such a second has ended its stay and its count of lateness.
 
 ## Rules that must always hold
 1. A second is usable only when both dishes were tracking the observation's source and recording,
@@ -31,15 +16,28 @@
 3. A second that both stations lost is counted once, under one cause.
 4. Time that a station's log doesn't cover is never usable.
 5. A delay is only called carried over if the dish really was late for its previous observation, and
-   no more carries over than it was late by.
-6. A schedule or a log that can't be understood is refused, with its file and line. No line is
-   skipped, and nothing is guessed.
+   no more carries over than it was late by. Time with no log, idle or off source is never passed on.
+6. A schedule or a log that can't be understood is refused, with its file and line. No line that
+   says anything is skipped, and nothing is guessed.
 
 ## Other rules
+- A second in which both dishes recorded the same source, but not the scheduled one, is lost. Time
+  outside an observation's schedule is never in the report's columns.
+- Only README.md's two formats are read. VEX or sked schedules and Field System logs have to be
+  converted first.
+- A dish that reached the source early, and left it by the first second's end, hasn't arrived. It's
+  "late" until it's back, and can pass that on.
+- A schedule's length doesn't count a leap second, so 60 s from 23:59:30 ends at 00:00:30.
+- A schedule's row whose cells are all empty, however many, is a blank line, even above the header. A
+  cell with only spaces is empty.
 - A `turn`, `idle`, `record off` or `fault` spoils the second that it's stamped in, even if it's undone
   at the same time.
-- Standing idle or aiming at a wrong source for any part of a second counts for all of it, and so ends
-  a delay.
+- Standing idle or aiming at a wrong source for any part of a second counts for all of it.
+- A halt is brief if it makes at most 5 seconds in a row idle, even during a fault. It ends no delay,
+  stay or count of lateness, and adds to none. A longer halt, straying or a missing log ends a delay.
+- If a brief halt covers an observation's last second, the second before the halt stands in for it.
+- Nothing carries over a gap of more than 600 s between a station's observations. A dish that's still on
+  the earlier source after such a gap is "late", and not "off source".
 - Names are single words, and are compared exactly, so `Ht` and `HT` differ.
 - All of an observation's stations are scheduled for the same seconds, which start on a whole second.
 - Observations that start together are reported in the order of their rows.
@@ -53,13 +51,19 @@
   more commas, and a time that stands alone among them. Other cells may have several lines.
 - One `clear` ends a fault, however many times it was logged.
 - An earlier source keeps a dish "late", and not "off source", only if it's that of its previous
-  observation, or of one before that which the dish hadn't got past by the previous one's end.
-- A dish is late by the number of an observation's own seconds in which it was late. Time with no log,
-  idle or off source doesn't count, and nor does time after the observation's end.
+  observation, or of one before that which the dish hadn't got past by the previous one's end. It
+  had got past them all unless it was aimed at one of them, and not its own source, in that last second.
+- A dish is late by the number of an observation's own seconds in which it was late. If it's still late
+  in the last one, the count goes on while it keeps turning to that source, or is busy with an earlier
+  one that it hadn't got past. Anything else but a brief halt stops the count for good.
 - Lateness during a fault counts as the fault, but the delay can still carry over.
 - If two causes cost a pair equally, it's counted under the one that's first in README.md's table.
 - Shares are rounded down, so 100.0% means that nothing was lost.
-- A dish only stayed on an observation if it was already aimed at its source in its last second.
+- A dish only stayed on an observation if it was already aimed at its source in its last second, or
+  that second was carried over, even behind a fault. The stay lasts while it keeps aiming at that
+  source, or at earlier ones that it hadn't got past.
+- A chain of delays goes on through an observation whose carried-over seconds were all hidden by a
+  fault or a brief halt.
 - If two observations in a row are of one source, a dish that arrived for the first has caught up.
 - A leap second is never counted. Its entries keep their order, and take effect as the next second
   starts, which they can spoil like those that are stamped in it. A start in it moves to the next too.
