@@ -24,7 +24,8 @@ pipe ends it quietly with 141.
 
 ## The files
 The **schedule** is CSV. Its rows and columns may be in any order, and other columns are ignored.
-Observations may overlap if they share no station.
+A row of empty cells, such as `,,,,`, is a blank line. Observations may overlap if they share no
+station.
 
     observation,source,start,seconds,stations
     001,0537-441,2027-01-05T17:00:00Z,60,Ht Ho Yg

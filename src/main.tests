@@ -3,6 +3,7 @@ import tasks
 import server/scenarios { CommandResult, run_command, start_command, write_file }
 import ./model
 import ./model_report
+import ./seconds { timestamp }
 import ./sessions
 
 const example_schedule: [u8] = embed "../example/schedule.csv"
@@ -156,4 +157,50 @@ fn has_chain(made: sessions.MadeUp) -> Bool {
     arrivals = model.Dish.new(log, made.scans, station).late_arrivals()
     arrivals.any(line => line.words().list() is [_, _, _, from, began_at] and from != began_at)
   })
+}
+
+// The report for a schedule of these rows, if Ht logs these entries and Yg is always on time.
+fn report_of(rows: Str, entries: Str, options: Str = "") -> Text {
+  plan = "observation,source,start,seconds,stations\n{rows}\n"
+  var on_time = "station Yg\n2027-01-05T16:58:20Z record on\n", report = ""
+  for observation in schedule.read(plan).observations {
+    on_time.add("{timestamp(observation.span.from - 5)} track {observation.source}\n")
+    on_time.add("{timestamp(observation.span.to)} note end\n")
+  }
+
+  scenarios.run(main, autostart: false, () => {
+    write_file("s.csv", plan)
+    write_file("Ht.log", "station Ht\n{entries}\n")
+    write_file("Yg.log", on_time)
+    outcome = run_command("{options} s.csv Ht.log Yg.log")
+    expect (outcome.exit_code, outcome.stderr) == (0, "")
+    report = outcome.stdout
+  })
+
+  report
+}
+
+test "a spreadsheet's empty rows are left out of the report" with scenarios {
+  rows = """
+    001,A,2027-01-05T17:00:00Z,30,Ht Yg
+    ,,,,
+    002,B,2027-01-05T17:01:00Z,30,Ht Yg
+    ,,,,
+    """
+  entries = """
+    2027-01-05T16:58:20Z record on
+    2027-01-05T16:58:20Z track A
+    2027-01-05T17:00:30Z turn B
+    2027-01-05T17:00:50Z track B
+    2027-01-05T17:01:30Z note end
+    """
+  expect report_of(rows, entries, "--summary") == """
+    Seconds by pair
+      pair   scheduled  usable   share  lost
+      Ht/Yg         60      60  100.0%     0
+
+    Pairs: 2 scheduled, 2 complete, 0 cut short, 0 lost
+    Seconds: 60 scheduled, 60 usable (100.0%), 0 lost
+
+    """
 }

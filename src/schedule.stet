@@ -94,16 +94,24 @@ fn read_rows(text: Str) -> List<Row> {
   // A named reader would refuse two columns with one heading, even ones that are ignored.
   var reader = csv.reader(text, ','), rows = List<Row>()
   headings = read_header(edit reader)
-  while reader.next() {
+  while next_row(edit reader) {
     rows.push(Row { line: reader.line, observation: read_row(headings, reader.row, reader.line) })
   }
 
   rows
 }
 
+// Spreadsheets export a blank line as a row of empty cells, so those are passed over too.
+fn next_row(edit reader: csv.Reader) -> Bool {
+  while reader.next() {
+    if reader.row.any(text => not text.trim().is_empty()) { return true }
+  }
+
+  false
+}
+
 fn read_header(edit reader: csv.Reader) -> List<Text> {
-  _ = reader.next()  // An empty file leaves a row with no cells.
-  line = reader.line
+  line = if next_row(edit reader) { reader.line } else { 1 }  // A blank file leaves no headings.
   check_quotes(reader.row, line)
   headings = reader.row.map(heading => heading.trim().lower_ascii())
   for column in columns {

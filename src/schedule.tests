@@ -140,3 +140,18 @@ test "a column that's read can't be there twice" {
   expect mistake_in_file(with_cells(each(0..=5), [heading, "x"]))
     == "1: two columns have the same name"
 }
+
+test "a row of empty cells is a blank line, wherever it is" {
+  empty = each(",", ",,,,", ",,,,,,,,", `"","",,,`, `""`, " , ,,,") + each("\n", "\r\n")
+  row = "a,X,2027-01-05T17:00:00Z,60,Ht Wz\n"
+  expect read("{empty}{header}{empty}{row}{empty}").observations == read(header + row).observations
+  expect mistake_in("{row}{empty}{row}") == "4: there's already an observation a"
+  expect mistake_in(empty) == "1: the schedule has no observations"
+  expect mistake_in_file(empty.repeat(3)) == mistake_in_file("\n\n\n")
+}
+
+test "a partly filled row is refused, even if only an ignored cell is filled" {
+  expect mistake_in("a,,,,") == "2: the source has no name"
+  expect mistake_in(",,x") == "2: {csv.ErrorKind.wrong_cell_count.message()}"
+  expect mistake_in_file("{header.trim()},note\n,,,,,windy") == "2: the observation has no name"
+}
