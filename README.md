@@ -70,6 +70,9 @@ dish passes on the time that it stayed, but no more than it was late by. In the 
 for 001 and stays 20 s longer, so of its 25 s of lateness for 002, the first 20 are carried over. The
 report traces each chain of delays to the observation where it began.
 
+- **A long gap ends a delay.** Nothing carries over if more than **600 s** lie between the end of a
+  station's observation and the start of its next.
+
 In the totals, a *pair* is two dishes in one observation. It's *complete* if it lost nothing, *lost* if
 it has no usable second, and otherwise *cut short*. It's counted under the cause that cost it the most.
 

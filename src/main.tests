@@ -204,3 +204,45 @@ test "a spreadsheet's empty rows are left out of the report" with scenarios {
 
     """
 }
+
+test "a delay carries over a gap of 600 s, and no longer" with scenarios {
+  rows = """
+    001,A,2027-01-05T17:00:00Z,60,Ht Yg
+    002,B,2027-01-05T17:11:00Z,60,Ht Yg
+    003,C,2027-01-05T17:22:01Z,60,Ht Yg
+    """
+  entries = """
+    2027-01-05T16:58:20Z record on
+    2027-01-05T16:58:20Z turn A
+    2027-01-05T17:00:03Z track A
+    2027-01-05T17:10:40Z turn B
+    2027-01-05T17:11:02Z track B
+    2027-01-05T17:21:41Z turn C
+    2027-01-05T17:22:03Z track C
+    2027-01-05T17:23:01Z note end
+    """
+  expect report_of(rows, entries, "--summary") == """
+    Seconds that stations lost by arriving late
+      station  observation  late  carried over  from  began at
+      Ht       001             3             0
+      Ht       002             0             2  001   001
+      Ht       003             2             0
+
+    Seconds by pair
+      pair   scheduled  usable  share  lost  carried over  late
+      Ht/Yg        180     173  96.1%     7             2     5
+
+    Seconds that pairs lost, by station
+      station  lost  carried over  late
+      Ht          7             2     5
+
+    Losses by cause
+      cause         seconds  pairs lost  pairs cut short
+      carried over        2           0                1
+      late                5           0                2
+
+    Pairs: 3 scheduled, 0 complete, 3 cut short, 0 lost
+    Seconds: 180 scheduled, 173 usable (96.1%), 7 lost
+
+    """
+}

@@ -76,6 +76,7 @@ fn Dish.is_late(self, n: Int, second: Int) -> Bool {
 fn Dish.is_carried(self, n: Int, k: Int) -> Bool {
   if n == 0 { return false }
   before = @scans[n - 1]
+  if seconds(before.to, @scans[n].from).size > 600 { return false }
   if seconds(before.from, before.to).any(second => @is_on(n - 1, second) and @is_on(n, second)) {
     return false
   }

@@ -28,14 +28,16 @@ pub fn make(seed: u64) -> MadeUp {
   MadeUp { rows, scans, logs, missing }
 }
 
-// A scan starts soon after its own stations are free, so scans that share none often overlap.
+// A scan starts soon after its own stations are free, so scans that share none often overlap. A few
+// wait for about as long as a delay can last.
 fn make_rows(edit rng: Rng) -> List<Scan> {
   var network = copy stations[..2 + rng.below(stations.size - 1)], rows = List<Scan>()
   for index in 0..1 + rng.below(7) {
     rng.shuffle(edit network)
     present = network[..if rng.below(3) == 0 { 2 } else { 2 + rng.below(network.size - 1) }]
     booked = rows.filter(row => present.any(name => row.stations.has(name)))
-    from = (booked.map(row => row.to).max() else 4) + rng.below(4)
+    gap = rng.below(4) + if rng.below(40) == 0 { 599 } else { 0 }
+    from = (booked.map(row => row.to).max() else 4) + gap
     rows.push(Scan {
       name: "n{index}",
       source: sources[rng.below(3)],
@@ -54,6 +56,7 @@ fn make_log(edit rng: Rng, scans: [Scan], station: Str) -> List<Line> {
   for scan in scans.filter(scan => scan.stations.has(station)) {
     if rng.below(8) == 0 { continue }
     lines.push(Line { tick, verb: "turn", word: scan.source })
+    if 2 * scan.from - tick > 1000 { tick = 2 * scan.from - 4 }  // A long gap is spent turning.
     tick += rng.below(16)
     if rng.below(6) > 0 { lines.push(Line { tick, verb: "track", word: scan.source }) }
     tick = max(tick, 2 * scan.to - 1 + rng.below(8))
@@ -90,7 +93,9 @@ fn make_trouble(edit rng: Rng, tick: Int) -> List<Line> {
   }
 }
 
-pub fn clock(second: Int) -> Text { "17:{(second / 60).zero_pad(2)}:{(second % 60).zero_pad(2)}" }
+pub fn clock(second: Int) -> Text {
+  "{17 + second / 3600}:{(second / 60 % 60).zero_pad(2)}:{(second % 60).zero_pad(2)}"
+}
 
 pub fn schedule_file(scans: [Scan]) -> Text {
   var text = "observation,source,start,seconds,stations\n"

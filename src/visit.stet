@@ -6,6 +6,9 @@ import ./schedule { Observation }
 import ./seconds { Second, Span }
 import ./timeline { Timeline }
 
+// No delay outlasts more seconds than this between two of a station's observations.
+const max_gap = 600
+
 // If several causes apply to a second, the first of them in this table is the one that counts.
 pub table Cause | label: Str {
   no_log        | "no log"
@@ -168,6 +171,7 @@ fn Follower.carry_over(self, observation: Observation) -> CarryOver? {
   }
 
   previous = try @previous
+  if observation.span.from - previous.span.to > max_gap { return none }
 
   // If both are of one source, a dish that arrived for the first has already caught up.
   if previous.source == observation.source {

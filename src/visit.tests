@@ -166,3 +166,9 @@ test "standing idle or straying for part of a second ends a delay, but moving on
   expect picture("A B", "{late}; 18 {each("idle", "turn X")}; {rest}") == "LLL### LL####"
   expect picture("A B", "{late}; {rest}") == "LLL### CC####"
 }
+
+test "a gap of more than 600 s ends a delay, but the dish is still late and not off source" {
+  (from, expected) = each((616, (3, 3)), (617, (6, 0)))
+  expect delays([("A", 10, 16), ("B", from, from + 6)], "0 turn A; 13 track A; 999 note")
+    == [(3, 0), expected]
+}

@@ -86,12 +86,13 @@ spec fn Due.stays_for(self, seconds: Int) -> Bool {
 
 // The nth second is carried over if the dish was at least n seconds late for its previous
 // observation, stayed on it that long, and has been on its way ever since. If both are of one
-// source, it mustn't have arrived for the first.
+// source, it mustn't have arrived for the first. Nothing carries over a long gap.
 spec fn Due.is_carried(self, second: Second) -> Bool {
   previous = last_due(@states, @earlier) else return false
   n = second + 1 - @observation.span.from
   n <= previous.late_by()
     and previous.stays_for(n)
+    and @observation.span.from <= previous.observation.span.to + 600
     and (previous.observation.source != @observation.source or previous.never_arrives())
     and every since in previous.observation.span.to..=second { @is_coming(since) }
 }
