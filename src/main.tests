@@ -246,3 +246,106 @@ test "a delay carries over a gap of 600 s, and no longer" with scenarios {
 
     """
 }
+
+test "a dish that arrives 60 s into a 20 s observation passes on 60 s" with scenarios {
+  rows = """
+    001,A,2027-01-05T17:00:00Z,20,Ht Yg
+    002,B,2027-01-05T17:00:50Z,200,Ht Yg
+    """
+  entries = """
+    2027-01-05T16:58:20Z record on
+    2027-01-05T16:58:20Z turn A
+    2027-01-05T17:01:00Z track A
+    2027-01-05T17:01:30Z turn B
+    2027-01-05T17:02:00Z track B
+    2027-01-05T17:04:10Z note end
+    """
+  expect report_of(rows, entries) == """
+    Observation 001: A at 2027-01-05T17:00:00Z for 20 s
+      Ht/Yg: 0 s usable, 20 s lost
+        17:00:00-17:00:20  20 s  late at Ht
+
+    Observation 002: B at 2027-01-05T17:00:50Z for 200 s
+      Ht/Yg: 130 s usable, 70 s lost
+        17:00:50-17:01:50   60 s  carried over at Ht
+        17:01:50-17:02:00   10 s  late at Ht
+        17:02:00-17:04:10  130 s  usable
+
+    Seconds that stations lost by arriving late
+      station  observation  late  carried over  from  began at
+      Ht       001            20             0
+      Ht       002            10            60  001   001
+
+    Pairs with nothing usable
+      cause  observation  pairs
+      late   001          Ht/Yg
+
+    Seconds by pair
+      pair   scheduled  usable  share  lost  carried over  late
+      Ht/Yg        220     130  59.0%    90            60    30
+
+    Seconds that pairs lost, by station
+      station  lost  carried over  late
+      Ht         90            60    30
+
+    Losses by cause
+      cause         seconds  pairs lost  pairs cut short
+      carried over       60           0                1
+      late               30           1                0
+
+    Pairs: 2 scheduled, 0 complete, 1 cut short, 1 lost
+    Seconds: 220 scheduled, 130 usable (59.0%), 90 lost
+
+    """
+}
+
+test "time with no log isn't passed on" with scenarios {
+  rows = """
+    001,A,2027-01-05T17:00:00Z,60,Ht Yg
+    002,B,2027-01-05T17:01:40Z,60,Ht Yg
+    """
+  entries = """
+    2027-01-05T17:00:50Z turn A
+    2027-01-05T17:00:50Z record on
+    2027-01-05T17:00:51Z track A
+    2027-01-05T17:02:00Z turn B
+    2027-01-05T17:02:35Z track B
+    2027-01-05T17:02:40Z note end
+    """
+  expect report_of(rows, entries) == """
+    Observation 001: A at 2027-01-05T17:00:00Z for 60 s
+      Ht/Yg: 9 s usable, 51 s lost
+        17:00:00-17:00:50  50 s  no log at Ht
+        17:00:50-17:00:51   1 s  late at Ht
+        17:00:51-17:01:00   9 s  usable
+
+    Observation 002: B at 2027-01-05T17:01:40Z for 60 s
+      Ht/Yg: 5 s usable, 55 s lost
+        17:01:40-17:01:41   1 s  carried over at Ht
+        17:01:41-17:02:35  54 s  late at Ht
+        17:02:35-17:02:40   5 s  usable
+
+    Seconds that stations lost by arriving late
+      station  observation  late  carried over  from  began at
+      Ht       001             1             0
+      Ht       002            54             1  001   001
+
+    Seconds by pair
+      pair   scheduled  usable  share  lost  no log  carried over  late
+      Ht/Yg        120      14  11.6%   106      50             1    55
+
+    Seconds that pairs lost, by station
+      station  lost  no log  carried over  late
+      Ht        106      50             1    55
+
+    Losses by cause
+      cause         seconds  pairs lost  pairs cut short
+      no log             50           0                1
+      carried over        1           0                0
+      late               55           0                1
+
+    Pairs: 2 scheduled, 0 complete, 2 cut short, 0 lost
+    Seconds: 120 scheduled, 14 usable (11.6%), 106 lost
+
+    """
+}

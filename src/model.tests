@@ -41,12 +41,13 @@ fn look(log: [Line], second: Int) -> Look {
   }
 }
 
-// One station's looks, from second 0, and its own observations.
+// One station's looks, from second 0 until after its log has ended, and its own observations.
 pub type Dish { looks: List<Look>, scans: List<Scan> }
 
 pub fn Dish.new(log: [Line], scans: [Scan], station: Str) -> Dish {
   own = scans.filter(each => each.stations.has(station))
-  Dish { looks: List.filled_by(own.last()?.to else 0, second => look(log, second)), scans: own }
+  end = max(own.last()?.to else 0, (log.last()?.tick else 0) / 2) + 1
+  Dish { looks: List.filled_by(end, second => look(log, second)), scans: own }
 }
 
 fn Dish.is_on(self, n: Int, second: Int) -> Bool {
@@ -71,6 +72,20 @@ fn Dish.is_late(self, n: Int, second: Int) -> Bool {
   @is_coming(n, second) and not seconds(@scans[n].from, second).any(each => @is_on(n, each))
 }
 
+fn Dish.late_by(self, n: Int) -> Int {
+  scan = @scans[n]
+  var count = seconds(scan.from, scan.to).count(second => @is_late(n, second))
+  if not @is_late(n, scan.to - 1) { return count }
+  for second in scan.to..@looks.size {
+    now = @looks[second]
+    if now.targets.any(target => not @owes(n + 1, target)) { break }
+    if now.target == "" or @is_on(n, second) { break }
+    count += 1
+  }
+
+  count
+}
+
 // Whether the dish was late for the scan before, and k seconds into this one it's still within both
 // that delay and the time that it stayed on.
 fn Dish.is_carried(self, n: Int, k: Int) -> Bool {
@@ -81,7 +96,7 @@ fn Dish.is_carried(self, n: Int, k: Int) -> Bool {
     return false
   }
 
-  seconds(before.from, before.to).count(second => @is_late(n - 1, second)) > k
+  @late_by(n - 1) > k
     and seconds(before.to, @scans[n].from + k + 1).all(second => @is_coming(n, second))
     and seconds(-1, k + 1).all(i => @looks[before.to + i].target == before.source)
 }

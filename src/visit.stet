@@ -41,7 +41,14 @@ pub spec fn is_faithful(
   }
 }
 
-data LateArrival { name: Text, source: Text, span: Span, seconds: Size, began_at: Text }
+data LateArrival {
+  name: Text,
+  source: Text,
+  span: Span,
+  seconds: Size,        // How many of the observation's own seconds the dish was late in.
+  is_still_late: Bool,  // Whether it was late in the last of them, so that the count goes on.
+  began_at: Text,
+}
 
 pub type Follower {
   pub readonly states: Timeline<State>,
@@ -120,6 +127,7 @@ pub fn Follower.attend(edit self, observation: Observation) -> Visit {
   seconds_late = @seconds_late(observation)
   carry_over = @carry_over(observation)
   causes = @causes_during(observation, carry_over?.seconds else 0)
+  is_still_late = @is_late(observation, observation.span.to - 1)
   if not @is_stuck(observation) { @backlog.clear() }
   @backlog.add(observation.source)
   @attended = proof_only(@attended + [observation])
@@ -129,6 +137,7 @@ pub fn Follower.attend(edit self, observation: Observation) -> Visit {
       source: observation.source,
       span: observation.span,
       seconds: seconds_late,
+      is_still_late,
       began_at: carry_over?.began_at else observation.name,
     }
   } else {
@@ -188,7 +197,14 @@ fn Follower.carry_over(self, observation: Observation) -> CarryOver? {
     Span { from: previous.span.to - 1, to: observation.span.to },
     state => state.target() != previous.source,
   )
-  seconds = min(min(left - previous.span.to, previous.seconds), over - observation.span.from)
+  var late_by = previous.seconds
+  if previous.is_still_late {
+    after = Span { from: previous.span.to, to: observation.span.to }
+    late_by += @states.first_second(after, state => not @is_behind(state, previous.source))
+      - after.from
+  }
+
+  seconds = min(min(left - previous.span.to, late_by), over - observation.span.from)
   if seconds <= 0 { return none }
   CarryOver { seconds, from: previous.name, began_at: previous.began_at }
 }
@@ -245,6 +261,10 @@ fn cause_of(state: State, source: Str, if_away: Cause) -> Cause? {
 // The first second of the observation in which the dish tracked its source, or else its end.
 fn Follower.arrival(self, observation: Observation) -> Second {
   @states.first_second(observation.span, state => state.is_tracking(observation.source))
+}
+
+fn Follower.is_late(self, observation: Observation, second: Second) -> Bool {
+  @is_behind(@states.at(second), observation.source) and second < @arrival(observation)
 }
 
 // Whether the dish is following the schedule but isn't on `source` yet.

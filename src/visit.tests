@@ -118,9 +118,25 @@ test "time with no log, idle or off source isn't lateness to pass on" {
   expect delays([("A", 100, 160), ("B", 200, 260)], entries) == [(1, 0), (54, 1)]
 }
 
-test "a dish is late by no more than the whole of an observation" {
+test "a dish can be late by more than the whole of an observation" {
   entries = "0 turn A; 200 track A; 201 turn B; 250 track B; 999 note"
-  expect delays([("A", 100, 110), ("B", 120, 300)], entries) == [(10, 0), (120, 10)]
+  expect delays([("A", 100, 110), ("B", 120, 300)], entries) == [(10, 0), (39, 91)]
+}
+
+test "the count of lateness stops for good once the dish arrives or aims anywhere else" {
+  stop = each("130 track A; 131 turn A", "130.2 turn B; 130.4 turn A")
+  entries = "0 turn A; {stop}; 201 turn B; 250 track B; 999 note"
+  expect delays([("A", 100, 110), ("B", 120, 300)], entries) == [(10, 0), (100, 30)]
+}
+
+test "tracking for part of a second doesn't stop the count of lateness" {
+  entries = "0 turn A; 130 track A; 130.5 turn A; 140 track A; 201 turn B; 250 track B; 999 note"
+  expect delays([("A", 100, 110), ("B", 120, 300)], entries) == [(10, 0), (90, 40)]
+}
+
+test "a dish that arrived and left again isn't late past the observation's end" {
+  entries = "0 turn A; 103 track A; 105 turn A; 201 turn B; 250 track B; 999 note"
+  expect delays([("A", 100, 110), ("B", 120, 300)], entries) == [(3, 0), (127, 3)]
 }
 
 test "nothing carries over from an observation that the dish never aimed at" {
