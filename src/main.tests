@@ -349,3 +349,170 @@ test "time with no log isn't passed on" with scenarios {
 
     """
 }
+
+test "a dish that runs 90 s behind through 30 s observations has one chain" with scenarios {
+  rows = """
+    001,A,2027-01-05T17:00:00Z,30,Ht Yg
+    002,B,2027-01-05T17:01:00Z,30,Ht Yg
+    003,C,2027-01-05T17:02:00Z,30,Ht Yg
+    004,D,2027-01-05T17:03:00Z,30,Ht Yg
+    005,E,2027-01-05T17:04:00Z,30,Ht Yg
+    """
+  entries = """
+    2027-01-05T16:58:20Z record on
+    2027-01-05T16:58:20Z turn A
+    2027-01-05T17:01:30Z track A
+    2027-01-05T17:02:00Z turn B
+    2027-01-05T17:02:30Z track B
+    2027-01-05T17:03:00Z turn C
+    2027-01-05T17:03:30Z track C
+    2027-01-05T17:04:00Z turn D
+    2027-01-05T17:04:30Z track D
+    2027-01-05T17:05:00Z turn E
+    2027-01-05T17:05:30Z track E
+    2027-01-05T17:05:30Z note end
+    """
+  expect report_of(rows, entries, "--summary") == """
+    Seconds that stations lost by arriving late
+      station  observation  late  carried over  from  began at
+      Ht       001            30             0
+      Ht       002             0            30  001   001
+      Ht       003             0            30  002   001
+      Ht       004             0            30  003   001
+      Ht       005             0            30  004   001
+
+    Pairs with nothing usable
+      cause         observation  pairs
+      carried over  002          Ht/Yg
+      carried over  003          Ht/Yg
+      carried over  004          Ht/Yg
+      carried over  005          Ht/Yg
+      late          001          Ht/Yg
+
+    Seconds by pair
+      pair   scheduled  usable  share  lost  carried over  late
+      Ht/Yg        150       0   0.0%   150           120    30
+
+    Seconds that pairs lost, by station
+      station  lost  carried over  late
+      Ht        150           120    30
+
+    Losses by cause
+      cause         seconds  pairs lost  pairs cut short
+      carried over      120           4                0
+      late               30           1                0
+
+    Pairs: 5 scheduled, 0 complete, 0 cut short, 5 lost
+    Seconds: 150 scheduled, 0 usable (0.0%), 150 lost
+
+    """
+}
+
+test "so has one long turn through several observations" with scenarios {
+  rows = """
+    001,A,2027-01-05T17:00:00Z,30,Ht Yg
+    002,B,2027-01-05T17:01:00Z,30,Ht Yg
+    003,C,2027-01-05T17:02:00Z,30,Ht Yg
+    004,D,2027-01-05T17:03:00Z,30,Ht Yg
+    """
+  entries = """
+    2027-01-05T16:58:20Z record on
+    2027-01-05T16:58:20Z turn A
+    2027-01-05T17:02:35Z turn D
+    2027-01-05T17:03:10Z track D
+    2027-01-05T17:03:30Z note end
+    """
+  expect report_of(rows, entries) == """
+    Observation 001: A at 2027-01-05T17:00:00Z for 30 s
+      Ht/Yg: 0 s usable, 30 s lost
+        17:00:00-17:00:30  30 s  late at Ht
+
+    Observation 002: B at 2027-01-05T17:01:00Z for 30 s
+      Ht/Yg: 0 s usable, 30 s lost
+        17:01:00-17:01:30  30 s  carried over at Ht
+
+    Observation 003: C at 2027-01-05T17:02:00Z for 30 s
+      Ht/Yg: 0 s usable, 30 s lost
+        17:02:00-17:02:30  30 s  carried over at Ht
+
+    Observation 004: D at 2027-01-05T17:03:00Z for 30 s
+      Ht/Yg: 20 s usable, 10 s lost
+        17:03:00-17:03:05   5 s  carried over at Ht
+        17:03:05-17:03:10   5 s  late at Ht
+        17:03:10-17:03:30  20 s  usable
+
+    Seconds that stations lost by arriving late
+      station  observation  late  carried over  from  began at
+      Ht       001            30             0
+      Ht       002             0            30  001   001
+      Ht       003             0            30  002   001
+      Ht       004             5             5  003   001
+
+    Pairs with nothing usable
+      cause         observation  pairs
+      carried over  002          Ht/Yg
+      carried over  003          Ht/Yg
+      late          001          Ht/Yg
+
+    Seconds by pair
+      pair   scheduled  usable  share  lost  carried over  late
+      Ht/Yg        120      20  16.6%   100            65    35
+
+    Seconds that pairs lost, by station
+      station  lost  carried over  late
+      Ht        100            65    35
+
+    Losses by cause
+      cause         seconds  pairs lost  pairs cut short
+      carried over       65           2                1
+      late               35           1                0
+
+    Pairs: 4 scheduled, 0 complete, 1 cut short, 3 lost
+    Seconds: 120 scheduled, 20 usable (16.6%), 100 lost
+
+    """
+}
+
+test "a dish that's on an earlier source with no delay has no chain" with scenarios {
+  rows = """
+    001,A,2027-01-05T17:00:00Z,60,Ht Yg
+    002,B,2027-01-05T17:01:40Z,40,Ht Yg
+    003,C,2027-01-05T17:03:20Z,180,Ht Yg
+    004,A,2027-01-05T17:06:40Z,60,Ht Yg
+    """
+  entries = """
+    2027-01-05T17:02:10Z turn A
+    2027-01-05T17:02:10Z record on
+    2027-01-05T17:02:30Z track A
+    2027-01-05T17:07:40Z note end
+    """
+  expect report_of(rows, entries, "--summary") == """
+    Seconds that stations lost by arriving late
+      station  observation  late  carried over  from  began at
+      Ht       002            10             0
+      Ht       003           180             0
+
+    Pairs with nothing usable
+      cause   observation  pairs
+      no log  001          Ht/Yg
+      no log  002          Ht/Yg
+      late    003          Ht/Yg
+
+    Seconds by pair
+      pair   scheduled  usable  share  lost  no log  late
+      Ht/Yg        340      60  17.6%   280      90   190
+
+    Seconds that pairs lost, by station
+      station  lost  no log  late
+      Ht        280      90   190
+
+    Losses by cause
+      cause   seconds  pairs lost  pairs cut short
+      no log       90           2                0
+      late        190           1                0
+
+    Pairs: 4 scheduled, 1 complete, 0 cut short, 3 lost
+    Seconds: 340 scheduled, 60 usable (17.6%), 280 lost
+
+    """
+}

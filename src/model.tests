@@ -86,6 +86,22 @@ fn Dish.late_by(self, n: Int) -> Int {
   count
 }
 
+// How many seconds the dish stayed on scan n past its end.
+fn Dish.stay(self, n: Int) -> Int {
+  scan = @scans[n]
+  last = scan.to - 1
+  is_swallowed = @is_carried(n, last - scan.from)
+  if not is_swallowed and @looks[last].target != scan.source { return 0 }
+  var count = 0
+  for second in scan.to..@looks.size {
+    target = @looks[second].target
+    if target != scan.source and not (is_swallowed and @owes(n + 1, target)) { break }
+    count += 1
+  }
+
+  count
+}
+
 // Whether the dish was late for the scan before, and k seconds into this one it's still within both
 // that delay and the time that it stayed on.
 fn Dish.is_carried(self, n: Int, k: Int) -> Bool {
@@ -98,7 +114,7 @@ fn Dish.is_carried(self, n: Int, k: Int) -> Bool {
 
   @late_by(n - 1) > k
     and seconds(before.to, @scans[n].from + k + 1).all(second => @is_coming(n, second))
-    and seconds(-1, k + 1).all(i => @looks[before.to + i].target == before.source)
+    and @stay(n - 1) > k
 }
 
 // The scan where the delay that the dish has in scan n began.

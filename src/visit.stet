@@ -47,6 +47,7 @@ data LateArrival {
   span: Span,
   seconds: Size,        // How many of the observation's own seconds the dish was late in.
   is_still_late: Bool,  // Whether it was late in the last of them, so that the count goes on.
+  can_stay: Bool,       // Whether it was then aimed at the source, or that second was carried over.
   began_at: Text,
 }
 
@@ -126,8 +127,12 @@ pub fn Follower.attend(edit self, observation: Observation) -> Visit {
 
   seconds_late = @seconds_late(observation)
   carry_over = @carry_over(observation)
-  causes = @causes_during(observation, carry_over?.seconds else 0)
-  is_still_late = @is_late(observation, observation.span.to - 1)
+  carried = carry_over?.seconds else 0
+  causes = @causes_during(observation, carried)
+  last = observation.span.to - 1
+  is_still_late = @is_late(observation, last)
+  can_stay =
+    @states.at(last).target() == observation.source or last - observation.span.from < carried
   if not @is_stuck(observation) { @backlog.clear() }
   @backlog.add(observation.source)
   @attended = proof_only(@attended + [observation])
@@ -138,6 +143,7 @@ pub fn Follower.attend(edit self, observation: Observation) -> Visit {
       span: observation.span,
       seconds: seconds_late,
       is_still_late,
+      can_stay,
       began_at: carry_over?.began_at else observation.name,
     }
   } else {
@@ -180,7 +186,7 @@ fn Follower.carry_over(self, observation: Observation) -> CarryOver? {
   }
 
   previous = try @previous
-  if observation.span.from - previous.span.to > max_gap { return none }
+  if not previous.can_stay or observation.span.from - previous.span.to > max_gap { return none }
 
   // If both are of one source, a dish that arrived for the first has already caught up.
   if previous.source == observation.source {
@@ -189,17 +195,11 @@ fn Follower.carry_over(self, observation: Observation) -> CarryOver? {
   }
 
   // Once it catches up, stands idle or strays, the old delay is over.
-  over = @states.first_second(
-    Span { from: previous.span.to, to: observation.span.to },
-    state => not @is_behind(state, observation.source),
-  )
-  left = @states.first_second(
-    Span { from: previous.span.to - 1, to: observation.span.to },
-    state => state.target() != previous.source,
-  )
+  after = Span { from: previous.span.to, to: observation.span.to }
+  over = @states.first_second(after, state => not @is_behind(state, observation.source))
+  left = @states.first_second(after, state => not @is_on_backlog(state))
   var late_by = previous.seconds
   if previous.is_still_late {
-    after = Span { from: previous.span.to, to: observation.span.to }
     late_by += @states.first_second(after, state => not @is_behind(state, previous.source))
       - after.from
   }
@@ -275,7 +275,11 @@ fn Follower.is_behind(self, state: State, source: Str) -> Bool {
 
 // Whether an earlier observation is keeping the dish from `source`.
 fn Follower.is_held_up(self, state: State, source: Str) -> Bool {
-  state.target() is some(target) and @backlog.has(target) and not state.is_tracking(source)
+  @is_on_backlog(state) and not state.is_tracking(source)
+}
+
+fn Follower.is_on_backlog(self, state: State) -> Bool {
+  state.target() is some(target) and @backlog.has(target)
 }
 
 // Whether the dish is still busy with an earlier source as the observation ends.

@@ -76,9 +76,9 @@ test "a dish that caught up or stood idle passes nothing on" {
   expect picture("A B", "{late}; 18 idle; 19 turn B; 22 track B; 99 note") == "LLL### LL####"
 }
 
-test "one long turn carries over only from the observation that it's for" {
+test "one long turn carries over through every observation that it swallows" {
   expect picture("A B C", "0 record on; 0 turn A; 32 turn C; 34 track C; 99 note")
-    == "LLLLLL CCCCCC LLLL##"
+    == "LLLLLL CCCCCC CCCC##"
   expect picture("A A", "0 record on; 0 turn A; 22 track A; 99 note") == "LLLLLL CC####"
 }
 
@@ -187,4 +187,20 @@ test "a gap of more than 600 s ends a delay, but the dish is still late and not 
   (from, expected) = each((616, (3, 3)), (617, (6, 0)))
   expect delays([("A", 10, 16), ("B", from, from + 6)], "0 turn A; 13 track A; 999 note")
     == [(3, 0), expected]
+}
+
+test "a delay passes through an observation whose last second a fault hid" {
+  entries = "0 record on; 0 turn A; 24 fault x; 27 clear x; 29 turn C; 35 track C; 99 note"
+  expect picture("A B C", entries) == "LLLLLL CCCC!! CCCLL#"
+}
+
+test "a dish on an earlier source passes nothing on unless the last second was carried over" {
+  rest = "track A; 32 turn C; 34 track C; 99 note"
+  expect picture("A B C", "0 record on; 0 turn A; 15 {rest}") == "LLLLL# CCCCCL LLLL##"
+  expect picture("A B C", "0 record on; 0 turn A; 16 {rest}") == "LLLLLL CCCCCC CCCC##"
+}
+
+test "going back to a source that the dish had got past isn't staying on" {
+  expect picture("A B A", "0 record on; 0 turn A; 24 turn B; 28 turn A; 35 track A; 99 note")
+    == "LLLLLL CCCCCC CCLLL#"
 }
