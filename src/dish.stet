@@ -5,7 +5,7 @@ pub type Pointing = idle | turning(source: Text) | tracking(source: Text)
 pub data State {
   is_logged: Bool = true,
   pointing: Pointing = :idle,
-  turned_from: List<Text> = [],  // The sources that it left during this second.
+  also_aimed_at: List<Text> = [],  // Its other sources in this second, even if that counts as idle.
   is_recording: Bool = false,
   has_fault: Bool = false,
 } where is_logged or pointing is :idle
@@ -40,7 +40,7 @@ pub spec fn interrupts(event: Event, source: Str) -> Bool {
 pub spec fn State.sums_up(self, opening: State, events: [Event]) -> Bool {
   @is_logged
     and @pointing == pointing_during(opening.pointing, events)
-    and (@pointing is :idle or every source: Text {
+    and (every source: Text {
       @has_aimed_at(source)
         == (opening.has_aimed_at(source) or events.has(:turn(source)) or events.has(:track(source)))
     })
@@ -49,7 +49,7 @@ pub spec fn State.sums_up(self, opening: State, events: [Event]) -> Bool {
 }
 
 spec fn State.has_aimed_at(self, source: Text) -> Bool {
-  @pointing == :turning(source) or @pointing == :tracking(source) or @turned_from.has(source)
+  @pointing == :turning(source) or @pointing == :tracking(source) or @also_aimed_at.has(source)
 }
 
 // A dish that stood idle for any of a second was idle in it. Otherwise the last move counts, but a
@@ -93,7 +93,7 @@ pub fn whole_second(opening: State, events: [Event]) -> State {
     match event {
       :turn(source) => state.turn_to(source)
       :track(source) => if not state.is_tracking(source) { state.turn_to(source) }
-      :idle => state.pointing = :idle
+      :idle => state.halt()
       :record_off => state.is_recording = false
       :fault(_) => state.has_fault = true
       :record_on | :clear(_) | :note => {}
@@ -104,9 +104,18 @@ pub fn whole_second(opening: State, events: [Event]) -> State {
 }
 
 fn State.turn_to(edit self, source: Text) {
-  target = @target() else return  // The second stays an idle one.
-  if target != source { @turned_from.push(target) }
+  target = @target() else {
+    @also_aimed_at.push(source)
+    return  // The second stays an idle one.
+  }
+
+  if target != source { @also_aimed_at.push(target) }
   @pointing = :turning(source)
+}
+
+fn State.halt(edit self) {
+  if @target() is some(target) { @also_aimed_at.push(target) }
+  @pointing = :idle
 }
 
 pub fn State.is_tracking(self, source: Str) -> Bool {

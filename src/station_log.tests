@@ -134,3 +134,10 @@ test "a word too many, or an unknown one, isn't passed over" {
   start = each("", "turn A", "track A", "idle", "record", "record on", "record off")
   expect mistake_in(log_of(["01 {start} failed"])).starts_with("2: expected turn SOURCE")
 }
+
+test "a second that counts as idle still shows where the dish aimed" {
+  lines = ["00 track A", "03.1 turn X", "03.2 idle", "03.3 turn Y", "03.4 turn B", "08 note"]
+  state = read(log_of(lines)).states.at(3)
+  expect state.pointing is :idle
+  expect state.also_aimed_at == ["A", "X", "Y", "B"]
+}

@@ -269,7 +269,7 @@ fn Follower.is_late(self, observation: Observation, second: Second) -> Bool {
 
 // Whether the dish is following the schedule but isn't on `source` yet.
 fn Follower.is_behind(self, state: State, source: Str) -> Bool {
-  if state.turned_from.any(left => left != source and not @backlog.has(left)) { return false }
+  if state.also_aimed_at.any(other => other != source and not @backlog.has(other)) { return false }
   @is_held_up(state, source) or (state.target() == source and not state.is_tracking(source))
 }
 

@@ -42,7 +42,7 @@ spec fn owes(states: Timeline<State>, observations: [Observation], source: Text)
 
 // Whether it's turning to the source, or is still busy with an earlier one, for all of a second.
 spec fn Due.is_coming(self, second: Second) -> Bool {
-  has_strayed = any left in @states.at(second).turned_from {
+  has_strayed = any left in @states.at(second).also_aimed_at {
     left != @observation.source and not owes(@states, @earlier, left)
   }
 
