@@ -516,3 +516,88 @@ test "a dish that's on an earlier source with no delay has no chain" with scenar
 
     """
 }
+
+test "a halt of up to 5 s before a turn ends no delay, and one of 6 s does" with scenarios {
+  rows = """
+    001,A,2027-01-05T17:00:00Z,60,Ht Yg
+    002,B,2027-01-05T17:01:30Z,60,Ht Yg
+    003,C,2027-01-05T17:03:00Z,60,Ht Yg
+    004,D,2027-01-05T17:04:30Z,60,Ht Yg
+    """
+  entries = """
+    2027-01-05T16:58:20Z record on
+    2027-01-05T16:58:20Z turn A
+    2027-01-05T17:00:20Z track A
+    2027-01-05T17:01:20Z idle
+    2027-01-05T17:01:20Z turn B
+    2027-01-05T17:01:55Z track B
+    2027-01-05T17:02:45Z idle
+    2027-01-05T17:02:50Z turn C
+    2027-01-05T17:03:20Z track C
+    2027-01-05T17:04:20Z idle
+    2027-01-05T17:04:26Z turn D
+    2027-01-05T17:04:40Z track D
+    2027-01-05T17:05:30Z note end
+    """
+  expect report_of(rows, entries) == """
+    Observation 001: A at 2027-01-05T17:00:00Z for 60 s
+      Ht/Yg: 40 s usable, 20 s lost
+        17:00:00-17:00:20  20 s  late at Ht
+        17:00:20-17:01:00  40 s  usable
+
+    Observation 002: B at 2027-01-05T17:01:30Z for 60 s
+      Ht/Yg: 35 s usable, 25 s lost
+        17:01:30-17:01:50  20 s  carried over at Ht
+        17:01:50-17:01:55   5 s  late at Ht
+        17:01:55-17:02:30  35 s  usable
+
+    Observation 003: C at 2027-01-05T17:03:00Z for 60 s
+      Ht/Yg: 40 s usable, 20 s lost
+        17:03:00-17:03:15  15 s  carried over at Ht
+        17:03:15-17:03:20   5 s  late at Ht
+        17:03:20-17:04:00  40 s  usable
+
+    Observation 004: D at 2027-01-05T17:04:30Z for 60 s
+      Ht/Yg: 50 s usable, 10 s lost
+        17:04:30-17:04:40  10 s  late at Ht
+        17:04:40-17:05:30  50 s  usable
+
+    Seconds that stations lost by arriving late
+      station  observation  late  carried over  from  began at
+      Ht       001            20             0
+      Ht       002             5            20  001   001
+      Ht       003             5            15  002   001
+      Ht       004            10             0
+
+    Seconds by pair
+      pair   scheduled  usable  share  lost  carried over  late
+      Ht/Yg        240     165  68.7%    75            35    40
+
+    Seconds that pairs lost, by station
+      station  lost  carried over  late
+      Ht         75            35    40
+
+    Losses by cause
+      cause         seconds  pairs lost  pairs cut short
+      carried over       35           0                2
+      late               40           0                2
+
+    Pairs: 4 scheduled, 0 complete, 4 cut short, 0 lost
+    Seconds: 240 scheduled, 165 usable (68.7%), 75 lost
+
+    """
+}
+
+test "the example's report is the same if Ht logs idle before each turn" with scenarios {
+  var log = ""
+  for line in ht_log.utf8_lossy().lines() {
+    if line.words().list() is [time, "turn", _] { log.add("{time} idle\n") }
+    log.add("{line}\n")
+  }
+
+  with_example(() => {
+    write_file("ht.log", log)
+    expect run_command("schedule.csv ht.log ho.log yg.log")
+      == CommandResult { stdout: example_report.utf8_lossy() }
+  })
+}

@@ -54,18 +54,37 @@ fn Dish.is_on(self, n: Int, second: Int) -> Bool {
   @looks[second].is_tracking and @looks[second].target == @scans[n].source
 }
 
+fn Dish.is_idle(self, second: Int) -> Bool {
+  @looks.get(second) is some(now) and now.is_logged and now.target == ""
+}
+
+fn Dish.is_brief_halt(self, second: Int) -> Bool {
+  if not @is_idle(second) { return false }
+  nearby = seconds(second - 9, second + 9).chunks_by(each => @is_idle(each))
+  nearby.any(run => run.has(second) and run.size <= 5)
+}
+
+// The scan's last second, or the one that stands in for it. The seconds before 0 have no log.
+fn Dish.last_second(self, n: Int) -> Int {
+  seconds(0, @scans[n].to).last_where(second => not @is_brief_halt(second)) else 0
+}
+
 // Whether the dish may still be busy with `source` when it's due at scan n.
 fn Dish.owes(self, n: Int, source: Str) -> Bool {
   if n == 0 { return false }
   before = @scans[n - 1]
-  last = @looks[before.to - 1].target
+  last = @looks[@last_second(n - 1)].target
   source == before.source or (last != before.source and @owes(n - 1, last) and @owes(n - 1, source))
 }
 
 fn Dish.is_coming(self, n: Int, second: Int) -> Bool {
-  @looks[second].target != ""
-    and not @is_on(n, second)
-    and @looks[second].targets.all(target => target == @scans[n].source or @owes(n, target))
+  @looks[second].target != "" and not @is_on(n, second) and not @strays(n, second)
+}
+
+fn Dish.aims(self, second: Int) -> List<Text> { @looks[second].targets.filter(each => each != "") }
+
+fn Dish.strays(self, n: Int, second: Int) -> Bool {
+  @aims(second).any(target => target != @scans[n].source and not @owes(n, target))
 }
 
 fn Dish.is_late(self, n: Int, second: Int) -> Bool {
@@ -75,11 +94,11 @@ fn Dish.is_late(self, n: Int, second: Int) -> Bool {
 fn Dish.late_by(self, n: Int) -> Int {
   scan = @scans[n]
   var count = seconds(scan.from, scan.to).count(second => @is_late(n, second))
-  if not @is_late(n, scan.to - 1) { return count }
+  if not @is_late(n, @last_second(n)) { return count }
   for second in scan.to..@looks.size {
-    now = @looks[second]
-    if now.targets.any(target => not @owes(n + 1, target)) { break }
-    if now.target == "" or @is_on(n, second) { break }
+    if @aims(second).any(target => not @owes(n + 1, target)) { break }
+    if @is_brief_halt(second) { continue }
+    if @looks[second].target == "" or @is_on(n, second) { break }
     count += 1
   }
 
@@ -89,14 +108,22 @@ fn Dish.late_by(self, n: Int) -> Int {
 // How many seconds the dish stayed on scan n past its end.
 fn Dish.stay(self, n: Int) -> Int {
   scan = @scans[n]
-  last = scan.to - 1
-  is_swallowed = @is_carried(n, last - scan.from)
+  last = @last_second(n)
+  is_swallowed = @is_carried(n, max(last - scan.from, 0))
   if not is_swallowed and @looks[last].target != scan.source { return 0 }
   var count = 0
   for second in scan.to..@looks.size {
-    target = @looks[second].target
-    if target != scan.source and not (is_swallowed and @owes(n + 1, target)) { break }
-    count += 1
+    targets: List<Text> = if @is_brief_halt(second) {
+      @aims(second)
+    } else {
+      [@looks[second].target]
+    }
+
+    if not targets.all(each => each == scan.source or (is_swallowed and @owes(n + 1, each))) {
+      break
+    }
+
+    if not @is_brief_halt(second) { count += 1 }
   }
 
   count
@@ -113,7 +140,9 @@ fn Dish.is_carried(self, n: Int, k: Int) -> Bool {
   }
 
   @late_by(n - 1) > k
-    and seconds(before.to, @scans[n].from + k + 1).all(second => @is_coming(n, second))
+    and seconds(before.to, @scans[n].from + k + 1).all(second => {
+      @is_coming(n, second) or (@is_brief_halt(second) and not @strays(n, second))
+    })
     and @stay(n - 1) > k
 }
 
@@ -157,4 +186,4 @@ fn Dish.cause(self, n: Int, second: Int) -> Str {
   if @is_carried(n, second - @scans[n].from) { "carried over" } else { "late" }
 }
 
-fn seconds(from: Int, to: Int) -> List<Int> { List.filled_by(to - from, i => from + i) }
+fn seconds(from: Int, to: Int) -> List<Int> { List.filled_by(max(to - from, 0), i => from + i) }

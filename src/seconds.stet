@@ -1,8 +1,11 @@
 // Whole seconds of UTC, which is the unit that everything is counted in.
 import time
 
+pub const earliest = -62_167_219_200
+pub const latest = 253_402_300_799
+
 // Seconds since 1970, in the years 0 to 9999 that a timestamp can name.
-pub type Second = Int where -62_167_219_200 <= it <= 253_402_300_799
+pub type Second = Int where earliest <= it <= latest
 
 // The seconds from `from` up to, but not including, `to`.
 pub data Span { from: Second, to: Second } where from <= to

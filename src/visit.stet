@@ -2,8 +2,9 @@
 part visit_terms
 
 import ./dish { State }
+import ./halt
 import ./schedule { Observation }
-import ./seconds { Second, Span }
+import ./seconds { Second, Span, latest }
 import ./timeline { Timeline }
 
 // No delay outlasts more seconds than this between two of a station's observations.
@@ -50,6 +51,9 @@ data LateArrival {
   can_stay: Bool,       // Whether it was then aimed at the source, or that second was carried over.
   began_at: Text,
 }
+
+// What a dish can keep up past the end of an observation.
+type Overrun = lateness | stay
 
 pub type Follower {
   pub readonly states: Timeline<State>,
@@ -129,14 +133,16 @@ pub fn Follower.attend(edit self, observation: Observation) -> Visit {
   carry_over = @carry_over(observation)
   carried = carry_over?.seconds else 0
   causes = @causes_during(observation, carried)
-  last = observation.span.to - 1
+  last = halt.stand_in(@states, observation.span.to - 1)
   is_still_late = @is_late(observation, last)
-  can_stay =
-    @states.at(last).target() == observation.source or last - observation.span.from < carried
-  if not @is_stuck(observation) { @backlog.clear() }
+
+  // If a brief halt covers the whole observation, `last` is before its start.
+  is_swallowed = max(last - observation.span.from, 0) < carried
+  can_stay = is_swallowed or @states.at(last).target() == observation.source
+  if not @is_stuck(@states.at(last), observation.source) { @backlog.clear() }
   @backlog.add(observation.source)
   @attended = proof_only(@attended + [observation])
-  @previous = if seconds_late > 0 {
+  @previous = if seconds_late > 0 or is_still_late {
     LateArrival {
       name: observation.name,
       source: observation.source,
@@ -194,19 +200,54 @@ fn Follower.carry_over(self, observation: Observation) -> CarryOver? {
     if arrival < previous.span.to { return none }
   }
 
-  // Once it catches up, stands idle or strays, the old delay is over.
-  after = Span { from: previous.span.to, to: observation.span.to }
-  over = @states.first_second(after, state => not @is_behind(state, observation.source))
-  left = @states.first_second(after, state => not @is_on_backlog(state))
-  var late_by = previous.seconds
-  if previous.is_still_late {
-    late_by += @states.first_second(after, state => not @is_behind(state, previous.source))
-      - after.from
+  most = @end_of_delay(previous.span.to, observation) - observation.span.from
+  if most <= 0 { return none }
+  late_after = if previous.is_still_late { @overrun(:lateness, previous, most) } else { 0 }
+  seconds = min(previous.seconds + late_after, @overrun(:stay, previous, most))
+  if seconds == 0 { return none }
+  CarryOver { seconds, from: previous.name, began_at: previous.began_at }
+}
+
+// The first second since `from` in which the dish had caught up, strayed, stopped for long or had
+// no log, or else the observation's end.
+fn Follower.end_of_delay(self, from: Second, observation: Observation) -> Second {
+  var second = from
+  while second < observation.span.to {
+    if @is_behind(@states.at(second), observation.source) {
+      second = @states.next_change(second, observation.span.to)
+    } else if @is_paused(second, observation.source) {
+      second += 1
+    } else {
+      break
+    }
   }
 
-  seconds = min(min(left - previous.span.to, late_by), over - observation.span.from)
-  if seconds <= 0 { return none }
-  CarryOver { seconds, from: previous.name, began_at: previous.began_at }
+  second
+}
+
+// How many seconds the dish kept this up for after its previous observation's end, up to `most`.
+// Brief halts don't count, so those seconds can reach past the end of its next observation.
+fn Follower.overrun(self, kind: Overrun, previous: LateArrival, most: Size) -> Size {
+  var count = 0, second = previous.span.to
+  while count < most and second < latest {
+    state = @states.at(second)
+    keeps_on = match kind {
+      :lateness => @is_behind(state, previous.source)
+      :stay => @is_on_backlog(state)
+    }
+
+    if keeps_on {
+      next = @states.next_change(second, latest)
+      count += next - second
+      second = next
+    } else if @is_paused(second, previous.source) {
+      second += 1
+    } else {
+      break
+    }
+  }
+
+  min(count, most)
 }
 
 fn Follower.causes_during(self, observation: Observation, carried: Size) -> Timeline<Cause?> {
@@ -269,8 +310,18 @@ fn Follower.is_late(self, observation: Observation, second: Second) -> Bool {
 
 // Whether the dish is following the schedule but isn't on `source` yet.
 fn Follower.is_behind(self, state: State, source: Str) -> Bool {
-  if state.also_aimed_at.any(other => other != source and not @backlog.has(other)) { return false }
+  if @has_strayed(state, source) { return false }
   @is_held_up(state, source) or (state.target() == source and not state.is_tracking(source))
+}
+
+// Whether the second is passed over. A brief halt doesn't excuse straying in the same second.
+fn Follower.is_paused(self, second: Second, source: Str) -> Bool {
+  halt.is_brief(@states, second) and not @has_strayed(@states.at(second), source)
+}
+
+// Whether part of a second went to something other than `source` or an earlier observation's.
+fn Follower.has_strayed(self, state: State, source: Str) -> Bool {
+  state.also_aimed_at.any(other => other != source and not @backlog.has(other))
 }
 
 // Whether an earlier observation is keeping the dish from `source`.
@@ -282,8 +333,7 @@ fn Follower.is_on_backlog(self, state: State) -> Bool {
   state.target() is some(target) and @backlog.has(target)
 }
 
-// Whether the dish is still busy with an earlier source as the observation ends.
-fn Follower.is_stuck(self, observation: Observation) -> Bool {
-  last = @states.at(observation.span.to - 1)
-  @is_held_up(last, observation.source) and last.target() != observation.source
+// Whether the dish is still busy with an earlier source than `source`.
+fn Follower.is_stuck(self, state: State, source: Str) -> Bool {
+  @is_on_backlog(state) and state.target() != source
 }

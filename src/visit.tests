@@ -69,11 +69,13 @@ test "a dish that leaves on time passes nothing on" {
     == "LLLLLL LLLLLL LL####"
 }
 
-test "a dish that caught up or stood idle passes nothing on" {
+test "a dish that caught up or stood idle for long passes nothing on" {
   late = "0 record on; 0 turn A; 13 track A"
   expect picture("A B", "{late}; 17 turn B; 18 track B; 19 turn B; 22 track B; 99 note")
     == "LLL### LL####"
-  expect picture("A B", "{late}; 18 idle; 19 turn B; 22 track B; 99 note") == "LLL### LL####"
+  expect picture("A B", "{late}; 18 idle; 19 turn B; 22 track B; 99 note") == "LLL### CC####"
+  entries = "{late}; 18 idle; 24 turn B; 32 track B; 99 note"
+  expect delays([("A", 10, 16), ("B", 30, 36)], entries) == [(3, 0), (2, 0)]
 }
 
 test "one long turn carries over through every observation that it swallows" {
@@ -151,14 +153,20 @@ test "nothing carries over from an observation that the dish never aimed at" {
 }
 
 test "a dish that had left by an observation's end didn't stay on it" {
-  expect picture("A A", "0 record on; 0 turn A; 13 idle; 16 turn A; 22 track A; 99 note")
+  expect picture("A A", "0 record on; 0 turn A; 13 idle; 19 turn A; 22 track A; 99 note")
     == "LLL... LL####"
+  expect picture("A A", "0 record on; 0 turn A; 13 turn X; 16 turn A; 22 track A; 99 note")
+    == "LLLooo LL####"
+  entries = "0 turn A; 10 idle; 16 turn A; 22 track A; 99 note"
+  expect delays([("A", 7, 16), ("A", 20, 26)], entries) == [(3, 0), (2, 0)]
 }
 
-test "a delay is over once the dish stands idle or strays, even after the next start" {
+test "a delay is over once the dish stands idle for long or strays, even after the next start" {
   late = "0 record on; 0 turn A; 15 track A"
-  expect picture("A B", "{late}; 21 idle; 22 turn B; 25 track B; 99 note") == "LLLLL# C.LLL#"
-  expect picture("A B", "{late}; 20 idle; 22 turn B; 25 track B; 99 note") == "LLLLL# ..LLL#"
+  expect picture("A B", "{late}; 21 idle; 22 turn B; 25 track B; 99 note") == "LLLLL# C.CCC#"
+  expect picture("A B", "{late}; 20 idle; 22 turn B; 25 track B; 99 note") == "LLLLL# ..CCL#"
+  entries = "0 turn A; 130 track A; 151 idle; 157 turn B; 170 track B; 999 note"
+  expect delays([("A", 100, 135), ("B", 150, 200)], entries) == [(30, 0), (13, 1)]
   expect picture("A B", "{late}; 21 turn X; 22 turn B; 25 track B; 99 note") == "LLLLL# CoLLL#"
   expect picture("A B", "{late}; 18 turn X; 19 turn B; 25 track B; 99 note") == "LLLLL# LLLLL#"
 }
@@ -176,10 +184,12 @@ test "a second that's partly idle or off source isn't lateness" {
   expect picture("A", "0 record on; 0 track A; 12.1 idle; 14.5 track A; 99 note") == "##...#"
 }
 
-test "standing idle or straying for part of a second ends a delay, but moving on doesn't" {
+test "straying for part of a second ends a delay, even in a brief halt, but moving on doesn't" {
   late = "0 record on; 0 turn A; 13 track A"
   rest = "18.9 turn B; 22 track B; 99 note"
-  expect picture("A B", "{late}; 18 {each("idle", "turn X")}; {rest}") == "LLL### LL####"
+  strays = each("18 turn X", "18 turn X; 18.5 idle", "18 idle; 18.5 turn X")
+  expect picture("A B", "{late}; {strays}; {rest}") == "LLL### LL####"
+  expect picture("A B", "{late}; 18 idle; {rest}") == "LLL### CC####"
   expect picture("A B", "{late}; {rest}") == "LLL### CC####"
 }
 
@@ -203,4 +213,46 @@ test "a dish on an earlier source passes nothing on unless the last second was c
 test "going back to a source that the dish had got past isn't staying on" {
   expect picture("A B A", "0 record on; 0 turn A; 24 turn B; 28 turn A; 35 track A; 99 note")
     == "LLLLLL CCCCCC CCLLL#"
+}
+
+test "a brief halt adds nothing to a stay or a count of lateness, and ends neither" {
+  observations: List<(Str, Int, Int)> = [("A", 100, 110), ("B", 200, 300)]
+  halts = "0 turn A; 115 idle; 120 turn A"
+  rest = "250 track B; 999 note"
+  expect delays(observations, "{halts}; 130 turn B; {rest}") == [(10, 0), (35, 15)]
+  expect delays(observations, "{halts}; 130 track A; 190 turn B; {rest}") == [(10, 0), (25, 25)]
+}
+
+test "a stay counts in full, even if a brief halt pushes it past the next observation's end" {
+  entries = "0 turn A; 17 idle; 20 turn A; 99 note"
+  expect delays([("A", 10, 16), ("B", 16, 22)], entries) == [(6, 0), (0, 3)]
+}
+
+test "turning to the next source ends a stay, even in a second of a brief halt" {
+  entries = "0 record on; 0 turn A; 15 track A; 17 idle; 17 turn B; 18 idle; 18 turn A; 99 note"
+  expect picture("A B", entries) == "LLLLL# CLLLLL"
+}
+
+test "the second before a brief halt stands in for an observation's last" {
+  start = "0 record on; 0 turn A"
+  expect picture("A A", "{start}; 13 idle; 16 turn A; 22 track A; 99 note") == "LLL... CC####"
+  expect picture("A B", "{start}; 12 idle; 17 turn A; 99 note") == "LL.... CCCCCC"
+  halts = "24 idle; 27 track A; 99 note"
+  expect picture("A B C", "{start}; 14 track A; {halts}") == "LLLL## CCCC.. CCCCCC"
+  expect picture("A B C", "{start}; 13 track A; {halts}") == "LLL### CCCL.. LLLLLL"
+}
+
+test "only a longer halt gets a dish past its earlier sources" {
+  start = "0 record on; 0 track A; 24 idle"
+  expect picture("A B C", "{start}; 29 track A; 99 note") == "###### LLLL.. LLLLLL"
+  expect picture("A B C", "{start}; 30 track A; 99 note") == "###### LLLL.. oooooo"
+}
+
+test "a brief halt that covers a whole observation neither ends a delay nor makes one" {
+  observations: List<(Str, Int, Int)> = [("A", 10, 16), ("B", 20, 22), ("C", 30, 36)]
+  halts = "19 idle; 23 turn A; 99 note"
+  expect delays(observations, "0 turn A; {halts}") == [(6, 0), (0, 0), (0, 6)]
+  expect delays(observations, "0 track A; {halts}") == [(0, 0), (0, 0), (6, 0)]
+  expect delays(observations, "0 track A; 17 track B; 19 idle; 23 turn B; 99 note")
+    == [(0, 0), (0, 0), (6, 0)]
 }
