@@ -53,10 +53,23 @@ fn make_rows(edit rng: Rng) -> List<Scan> {
 
 fn make_log(edit rng: Rng, scans: [Scan], station: Str) -> List<Line> {
   var lines: List<Line> = [Line { tick: rng.below(10), verb: "record", word: "on" }], tick = 0
+  halts_to_turn = rng.below(4) == 0
   for scan in scans.filter(scan => scan.stations.has(station)) {
     if rng.below(8) == 0 { continue }
+    if halts_to_turn {
+      lines.push(Line { tick, verb: "idle", word: "" })
+      tick += rng.below(13)
+    }
+
     lines.push(Line { tick, verb: "turn", word: scan.source })
     if 2 * scan.from - tick > 1000 { tick = 2 * scan.from - 4 }  // A long gap is spent turning.
+    if rng.below(6) == 0 {
+      halted = tick + rng.below(16)
+      tick = halted + rng.below(13)
+      lines.push(Line { tick: halted, verb: "idle", word: "" })
+      lines.push(Line { tick, verb: "turn", word: scan.source })
+    }
+
     tick += rng.below(16)
     if rng.below(6) > 0 { lines.push(Line { tick, verb: "track", word: scan.source }) }
     tick = max(tick, 2 * scan.to - 1 + rng.below(8))
