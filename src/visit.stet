@@ -102,17 +102,30 @@ pub fn Follower.attend(edit self, observation: Observation) -> Visit {
     }
   }
 
-  // No delay is blamed on an observation that the dish had left by its end, or outlasts a second in
-  // which the dish stood idle or had caught up.
+  // No delay outlasts a long gap, a long halt, or a second in which the dish had no log, strayed or
+  // had caught up.
   claim every second in observation.span.from..observation.span.to {
     if result.causes.at(second) == :carried_over {
       (old @attended).last() is some(blamed)
         and result.carry_over?.from == blamed.name
-        and aims_at(@states.at(blamed.span.to), blamed.source)
+        and observation.span.from - blamed.span.to <= 600
         and every since in blamed.span.to..=second {
-          @states.at(since).pointing is not :idle
+          @states.at(since).is_logged
+            and (@states.at(since).pointing is not :idle or halt.halts_briefly(@states, since))
+            and not (old self).due_at(observation).strays(since)
             and not tracks(@states.at(since), observation.source)
         }
+    }
+  }
+
+  // None is blamed on an observation that the dish had left by its end, unless it swallowed that
+  // one.
+  claim every second in observation.span.from..observation.span.to {
+    if result.causes.at(second) == :carried_over
+        and last_due(@states, old @attended) is some(blamed) {
+      aims_at(@states.at(blamed.observation.span.to), blamed.observation.source)
+        or halt.halts_briefly(@states, blamed.observation.span.to)
+        or blamed.is_swallowed()
     }
   }
 
@@ -161,7 +174,7 @@ pub fn Follower.attend(edit self, observation: Observation) -> Visit {
 
 // This looks only at where the dish pointed, so a delay that a fault hides can still carry over.
 fn Follower.seconds_late(self, observation: Observation) -> Size {
-  claim result == @due_at(observation).late_by()
+  claim result == @due_at(observation).late_seconds()
   claim every second in observation.span.from..observation.span.from + result {
     not tracks(@states.at(second), observation.source)
   }
@@ -200,6 +213,10 @@ fn Follower.carry_over(self, observation: Observation) -> CarryOver? {
     if arrival < previous.span.to { return none }
   }
 
+  spec ended = @due_at(@attended[@attended.size - 1])
+  prove last_due(@states, @attended) is some(due) and identical(due.ended(), ended)
+  proof arrival_ends_lateness(ended, previous.span.to)
+
   most = @end_of_delay(previous.span.to, observation) - observation.span.from
   if most <= 0 { return none }
   late_after = if previous.is_still_late { @overrun(:lateness, previous, most) } else { 0 }
@@ -211,8 +228,15 @@ fn Follower.carry_over(self, observation: Observation) -> CarryOver? {
 // The first second since `from` in which the dish had caught up, strayed, stopped for long or had
 // no log, or else the observation's end.
 fn Follower.end_of_delay(self, from: Second, observation: Observation) -> Second {
+  spec due = @due_at(observation)
+  claim from <= result <= max(from, observation.span.to)
+  claim every since in from..result { due.is_coming(since) or due.pauses(since) }
+  claim result >= observation.span.to or not (due.is_coming(result) or due.pauses(result))
+
   var second = from
   while second < observation.span.to {
+    invariant every since in from..second { due.is_coming(since) or due.pauses(since) }
+
     if @is_behind(@states.at(second), observation.source) {
       second = @states.next_change(second, observation.span.to)
     } else if @is_paused(second, observation.source) {
@@ -228,8 +252,15 @@ fn Follower.end_of_delay(self, from: Second, observation: Observation) -> Second
 // How many seconds the dish kept this up for after its previous observation's end, up to `most`.
 // Brief halts don't count, so those seconds can reach past the end of its next observation.
 fn Follower.overrun(self, kind: Overrun, previous: LateArrival, most: Size) -> Size {
+  proved require @attended.last() is some(last) and last.source == previous.source
+
+  spec due = @due_at(@attended[@attended.size - 1])
+  claim result == min(due.kept_up(kind, previous.span.to), most)
+
   var count = 0, second = previous.span.to
   while count < most and second < latest {
+    invariant count + due.kept_up(kind, second) == due.kept_up(kind, previous.span.to)
+
     state = @states.at(second)
     keeps_on = match kind {
       :lateness => @is_behind(state, previous.source)
@@ -238,6 +269,7 @@ fn Follower.overrun(self, kind: Overrun, previous: LateArrival, most: Size) -> S
 
     if keeps_on {
       next = @states.next_change(second, latest)
+      proof count_stretch(due, kind, second, next)
       count += next - second
       second = next
     } else if @is_paused(second, previous.source) {

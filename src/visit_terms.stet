@@ -29,24 +29,35 @@ spec fn aims_at(state: State, source: Text) -> Bool {
   state.pointing == :turning(source) or state.pointing == :tracking(source)
 }
 
+// An observation's last second, or the one that stands in for it.
+spec fn last_second(states: Timeline<State>, observation: Observation) -> Second {
+  halt.before_halt(states, observation.span.to - 1)
+}
+
 // Whether a dish may still be busy with `source` after these observations.
 spec fn owes(states: Timeline<State>, observations: [Observation], source: Text) -> Bool {
   last = observations.last() else return false
   before = observations[..observations.size - 1]
   source == last.source
-    or (states.at(last.span.to - 1).pointing is :turning(target) | :tracking(target)
+    or (states.at(last_second(states, last)).pointing is :turning(target) | :tracking(target)
       and target != last.source
       and owes(states, before, target)
       and owes(states, before, source))
 }
 
+spec fn Due.strays(self, second: Second) -> Bool {
+  any other in @states.at(second).also_aimed_at {
+    other != @observation.source and not owes(@states, @earlier, other)
+  }
+}
+
+spec fn Due.pauses(self, second: Second) -> Bool {
+  halt.halts_briefly(@states, second) and not @strays(second)
+}
+
 // Whether it's turning to the source, or is still busy with an earlier one, for all of a second.
 spec fn Due.is_coming(self, second: Second) -> Bool {
-  has_strayed = any left in @states.at(second).also_aimed_at {
-    left != @observation.source and not owes(@states, @earlier, left)
-  }
-
-  if has_strayed { return false }
+  if @strays(second) { return false }
   match @states.at(second).pointing {
     :idle => false
     :turning(target) => target == @observation.source or owes(@states, @earlier, target)
@@ -60,7 +71,7 @@ spec fn Due.is_late(self, second: Second) -> Bool {
   }
 }
 
-spec fn Due.late_by(self) -> Int {
+spec fn Due.late_seconds(self) -> Int {
   range_list(@observation.span.from, @observation.span.to).count(second => @is_late(second))
 }
 
@@ -75,36 +86,114 @@ spec fn last_due(states: Timeline<State>, observations: [Observation]) -> Due? {
   Due { states, earlier: observations[..observations.size - 1], observation }
 }
 
-// Whether it was aimed at the source in the observation's last second, and this many after it.
-spec fn Due.stays_for(self, seconds: Int) -> Bool {
-  every second: Second {
-    if @observation.span.to - 1 <= second < @observation.span.to + seconds {
-      aims_at(@states.at(second), @observation.source)
-    }
+// The same dish once the observation has ended, and has settled which sources it had got past.
+spec fn Due.ended(self) -> Due { Due { ..self, earlier: @earlier + [@observation] } }
+
+spec fn Due.keeps_up(self, kind: Overrun, second: Second) -> Bool {
+  match kind {
+    :lateness => @is_coming(second)
+    :stay => @states.at(second).pointing is :turning(target) | :tracking(target)
+      and owes(@states, @earlier, target)
   }
 }
 
+// How many seconds it keeps this up for, from `second` on. A pause adds none, and ends nothing.
+spec fn Due.kept_up(self, kind: Overrun, second: Second) -> Int {
+  decreases latest - second
+  claim result >= 0
+
+  if second == latest { return 0 }
+  if @keeps_up(kind, second) { return 1 + @kept_up(kind, second + 1) }
+  if @pauses(second) { @kept_up(kind, second + 1) } else { 0 }
+}
+
+spec fn Due.is_still_late(self) -> Bool { @is_late(last_second(@states, @observation)) }
+
+spec fn Due.late_by(self) -> Int {
+  @late_seconds()
+    + if @is_still_late() { @ended().kept_up(:lateness, @observation.span.to) } else { 0 }
+}
+
+// Whether the last second was carried over. One that stands in from before the start counts as the
+// first.
+spec fn Due.is_swallowed(self) -> Bool {
+  decreases 3 * @earlier.size + 1
+
+  @is_carried(max(last_second(@states, @observation), @observation.span.from))
+}
+
+spec fn Due.can_stay(self) -> Bool {
+  decreases 3 * @earlier.size + 2
+
+  aims_at(@states.at(last_second(@states, @observation)), @observation.source) or @is_swallowed()
+}
+
 // The nth second is carried over if the dish was at least n seconds late for its previous
-// observation, stayed on it that long, and has been on its way ever since. If both are of one
-// source, it mustn't have arrived for the first. Nothing carries over a long gap.
+// observation, stayed on it that long, and has been on its way ever since, apart from brief halts.
+// If both are of one source, it mustn't have arrived for the first. Nothing carries over a long
+// gap.
 spec fn Due.is_carried(self, second: Second) -> Bool {
+  decreases 3 * @earlier.size
+
   previous = last_due(@states, @earlier) else return false
+  end = previous.observation.span.to
   n = second + 1 - @observation.span.from
   n <= previous.late_by()
-    and previous.stays_for(n)
-    and @observation.span.from <= previous.observation.span.to + 600
+    and previous.can_stay()
+    and n <= previous.ended().kept_up(:stay, end)
+    and @observation.span.from <= end + 600
     and (previous.observation.source != @observation.source or previous.never_arrives())
-    and every since in previous.observation.span.to..=second { @is_coming(since) }
+    and every since in end..=second { @is_coming(since) or @pauses(since) }
 }
 
 // A report never passes on more seconds than it shows as late, carried over or lost to a fault in
-// the previous observation.
+// the previous observation, plus those after its end in which the dish was on its way and had yet
+// to arrive.
 pub proof fn only_lateness_is_passed_on(due: Due, second: Second) {
   require due.cause(second) == :carried_over
   claim last_due(due.states, due.earlier) is some(previous)
     and second - due.observation.span.from
       < range_list(previous.observation.span.from, previous.observation.span.to)
-        .count(at => previous.cause(at) is some(:late | :carried_over | :fault))
+          .count(at => previous.cause(at) is some(:late | :carried_over | :fault))
+        + range_list(previous.observation.span.to, latest).count(at => previous.is_late(at))
+
+  if last_due(due.states, due.earlier) is some(previous) and previous.is_still_late() {
+    overrun_is_lateness(previous, previous.observation.span.to)
+  }
+}
+
+proof fn overrun_is_lateness(due: Due, from: Second) {
+  require every before in due.observation.span.from..from {
+    not tracks(due.states.at(before), due.observation.source)
+  }
+
+  decreases latest - from
+  claim due.ended().kept_up(:lateness, from)
+    <= range_list(from, latest).count(at => due.is_late(at))
+
+  if from < latest and not tracks(due.states.at(from), due.observation.source) {
+    overrun_is_lateness(due, from + 1)
+  }
+}
+
+// A count of lateness can't run past a second in which the dish tracks the source.
+proof fn arrival_ends_lateness(due: Due, from: Second) {
+  decreases latest - from
+  claim every second in from..=latest {
+    if tracks(due.states.at(second), due.observation.source) {
+      due.kept_up(:lateness, from) <= second - from
+    }
+  }
+
+  if from < latest { arrival_ends_lateness(due, from + 1) }
+}
+
+proof fn count_stretch(due: Due, kind: Overrun, from: Second, to: Second) {
+  require from <= to, every second in from..to { due.keeps_up(kind, second) }
+  decreases to - from
+  claim due.kept_up(kind, from) == to - from + due.kept_up(kind, to)
+
+  if from < to { count_stretch(due, kind, from + 1, to) }
 }
 
 spec fn Follower.due_at(self, observation: Observation) -> Due {
@@ -114,11 +203,13 @@ spec fn Follower.due_at(self, observation: Observation) -> Due {
 // Whether what a follower keeps of its previous observation is true of it.
 spec fn is_record_of(kept: LateArrival?, previous: Due?) -> Bool {
   due = previous else return kept is none
-  late = kept else return due.late_by() == 0
+  late = kept else return due.late_seconds() == 0 and not due.is_still_late()
   late.name == due.observation.name
     and late.source == due.observation.source
     and late.span == due.observation.span
-    and late.seconds == due.late_by()
+    and late.seconds == due.late_seconds()
+    and late.is_still_late == due.is_still_late()
+    and late.can_stay == due.can_stay()
 }
 
 // Whether the observation starts after the last one that the dish attended has ended.
