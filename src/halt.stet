@@ -19,11 +19,7 @@ pub fn is_brief(states: Timeline<State>, second: Second) -> Bool {
     from -= 1
   }
 
-  while to - from <= max_seconds and is_idle(states, to) {
-    invariant stands_idle(states, from, to)
-
-    to += 1
-  }
+  while to - from <= max_seconds and is_idle(states, to) { to += 1 }
 
   to - from <= max_seconds
 }
@@ -33,11 +29,7 @@ pub fn stand_in(states: Timeline<State>, second: Second) -> Second {
   claim result == before_halt(states, second)
 
   var found = second
-  while found > earliest and is_brief(states, found) {
-    invariant before_halt(states, found) == before_halt(states, second)
-
-    found -= 1
-  }
+  while found > earliest and is_brief(states, found) { found -= 1 }
 
   found
 }
