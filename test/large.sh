@@ -41,6 +41,15 @@ expect_line "^Seconds: $((30 * pairs)) scheduled, $((30 * pairs - 20 * late)) us
 expect_line "^  late +$((10 * late)) +0 +$late$"
 expect_line "^  carried over +$((10 * late)) +0 +$late$"
 
+# One delay lasts for the whole session, as s0 never gets to its first source and keeps halting. The
+# work for each observation doesn't depend on how much of the delay is still to come.
+awk '$2 == "turn" { print $1 " idle"; $3 = "q0" } $2 != "track"' s0.log > stuck
+mv stuck s0.log
+"$PROGRAM" --summary schedule.csv s*.log > out
+last=$((days * 1440 - 1))
+expect_line "^  s0 +$last +0 +30 +$((last - 1)) +0$"
+expect_line "^  carried over +$((30 * 29 * last)) +$((29 * last)) +0$"
+
 # The work doesn't depend on how long an observation is.
 printf 'observation,source,start,seconds,stations\nall,Q,0001-01-01T00:00:00Z,300000000000,a b\n' > long.csv
 for station in a b; do
