@@ -25,6 +25,8 @@
   outside an observation's schedule is never in the report's columns.
 - Only README.md's two formats are read. VEX or sked schedules and Field System logs have to be
   converted first.
+- If both stations lose a second for different reasons, the cause that's first in README.md's table
+  counts. The report still shows both.
 - A dish that reached the source early, and left it by the first second's end, hasn't arrived. It's
   "late" until it's back, and can pass that on.
 - A schedule's length doesn't count a leap second, so 60 s from 23:59:30 ends at 00:00:30.

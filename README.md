@@ -63,13 +63,25 @@ A dish has *arrived* once it has tracked the source for a whole second of the ob
 | not recording | was on the source, with its recorder off |
 
 A delay **carries over** when a dish is late for one observation, stays on it past its scheduled end,
-and is then late for its next, without catching up, standing idle or going off source after that end.
-To stay on an observation is to keep turning to its source or tracking it. To catch up is to track the
-next one's source for a whole second, and if both are of one source, arriving for the first counts. The
-dish passes on the time that it stayed, but no more than it was late by. In the example, Ht is 20 s late
-for 001 and stays 20 s longer, so of its 25 s of lateness for 002, the first 20 are carried over. The
-report traces each chain of delays to the observation where it began.
+and is then late for its next. It's over once the dish catches up, stands idle for long, goes off source
+or has no log after that end. To stay on an observation is to keep turning to its source or tracking it.
+To catch up is to track the next one's source for a whole second, and if both are of one source,
+arriving for the first counts. The dish passes on the time that it stayed, but no more than it was late
+by, and those seconds run by the clock from the next observation's start. In the example, Ht is 20 s
+late for 001 and stays 20 s longer, so of its 25 s of lateness for 002, the first 20 are carried over.
+The report traces each chain of delays to the observation where it began.
 
+- **Lateness runs past an observation's end.** If a dish is still late in the last second, the count
+  goes on while it keeps turning to that source, or is busy with an earlier one that it hadn't got past.
+  So one that arrives 60 s after a 20 s observation starts can pass on 60 s. The report's columns count
+  only scheduled seconds.
+- **A delay passes through an observation that it swallows.** If the last second was itself carried
+  over, even behind a fault, the dish stays on that observation while it keeps aiming at its source, or
+  at earlier ones that it hadn't got past.
+- **A brief halt is passed over.** One that makes at most **5 s** in a row idle, counting a part of a
+  second as a whole one, ends no delay, stay or count of lateness, and adds to none. If it covers an
+  observation's last second, the second before the halt stands in. Its own seconds are still lost to
+  "idle".
 - **A long gap ends a delay.** Nothing carries over if more than **600 s** lie between the end of a
   station's observation and the start of its next.
 
@@ -105,9 +117,12 @@ over to be printed. They cover the runs that finish.
 **Causes**
 - Each second that a station lost has the cause that the table above gives it. NOTES.md says which
   earlier sources make a dish late and not off source.
-- A delay carries over when the rule above says so, and only then.
-- No more seconds carry over than the previous observation lost to lateness or a fault. None do if the
-  dish wasn't aimed at that observation's source as it ended, or has since stood idle or caught up.
+- A delay carries over when the rules above say so, and only then.
+- No more seconds carry over than the previous observation lost to lateness or a fault, plus those
+  after its end in which the dish had yet to reach its source and was still on its way.
+- None do if the dish wasn't aimed at that source in the last second, or the one that stands in for it,
+  unless that second was itself carried over. Nor do any after a gap of more than 600 s, or once the
+  dish has caught up, strayed, had no log or stood idle for more than 5 s since that observation ended.
 - The observation that a delay came from is the station's previous one. Where a chain of delays began
   is only tested.
 
