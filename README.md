@@ -144,4 +144,4 @@ and the messages for bad input are tested by examples.
 would stop the program.
 
 A month of 30 stations, which is 19 million pairs, takes 3 to 8 s and 460 MB. If every pair is lost,
-it takes 1.5 GB.
+it takes 1.5 GB, or 9 s and 2.1 GB if every dish carries a delay through the whole month.
