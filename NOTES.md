@@ -1,30 +1,26 @@
 # Notes
 
 ## Open questions
-1. **What if a brief halt covers the whole of a very short observation?** The second that stands in for
-   its last one is then before its start. Since such a halt ends no delay, we count that second as late
-   if the dish was on its way, and as carried over if any delay reached the observation's start. So a
-   delay can come "from" an observation whose own seconds were all lost to "idle".
-2. **Does a brief halt excuse a move in the same second?** We say no. A dish that aims at a wrong source
-   for part of an idle second has strayed, which ends its delay, though the second is lost to "idle".
-   One that turns to its next source in such a second has ended its stay and its count of lateness.
+None.
 
 ## Rules that must always hold
 1. A second is usable only when both dishes were tracking the observation's source and recording,
    with no fault, for the whole of that second. Every such scheduled second is usable.
-2. Usable and lost seconds add up to the scheduled seconds, for every pair and in every total.
+2. A pair's usable and lost seconds are exactly those that both its stations were scheduled for, each
+   counted once, in every total too.
 3. A second that both stations lost is counted once, under one cause.
 4. Time that a station's log doesn't cover is never usable.
 5. A delay is only called carried over if the dish really was late for its previous observation, and
    no more carries over than it was late by. Time with no log, idle or off source is never passed on.
 6. A schedule or a log that can't be understood is refused, with its file and line. No line that
    says anything is skipped, and nothing is guessed.
+7. A VEX schedule and a CSV one that say the same give the same report.
+8. A CSV schedule with one length for each observation gives the report that it did before parts.
 
 ## Other rules
 - A second in which both dishes recorded the same source, but not the scheduled one, is lost. Time
-  outside an observation's schedule is never in the report's columns.
-- Only README.md's two formats are read. VEX or sked schedules and Field System logs have to be
-  converted first.
+  outside a station's part is never in the report's columns.
+- Only README.md's formats are read. Sked schedules and Field System logs have to be converted first.
 - If both stations lose a second for different reasons, the cause that's first in README.md's table
   counts. The report still shows both.
 - A dish that reached the source early, and left it by the first second's end, hasn't arrived. It's
@@ -38,17 +34,26 @@
 - A halt is brief if it makes at most 5 seconds in a row idle, even during a fault. It ends no delay,
   stay or count of lateness, and adds to none. A longer halt, straying or a missing log ends a delay.
 - If a brief halt covers an observation's last second, the second before the halt stands in for it.
+  If that's before the start, it counts as late if the dish was on its way, and as carried over if any
+  delay reached the start. So a delay can come "from" an observation that was all lost to "idle".
+- A brief halt doesn't excuse a move in the same second. A dish that aims at a wrong source for part of
+  an idle second has strayed, which ends its delay, though the second is lost to "idle". One that turns
+  to its next source in such a second has ended its stay and its count of lateness.
 - Nothing carries over a gap of more than 600 s between a station's observations. A dish that's still on
   the earlier source after such a gap is "late", and not "off source".
 - Names are single words, and are compared exactly, so `Ht` and `HT` differ.
-- All of an observation's stations are scheduled for the same seconds, which start on a whole second.
+- An observation starts on a whole second, and each station has its own part of it. In the rules for
+  causes and delays, an observation's start, end and seconds are those of the station's part.
+- Two stations whose parts share no second aren't a pair. A station with no partner in an observation
+  is still followed through its part, so it can be late there and pass that on.
+- A station is booked from an observation's start, even if its part starts later, to its part's end.
 - Observations that start together are reported in the order of their rows.
 - A scheduled station with no log gets a warning, and its pairs are lost to "no log".
 - These are refused: a log of a station that isn't scheduled, a second log of one station, an entry
   that's earlier than the one before it, and clearing a fault that isn't open.
 - So is a log with a lone CR, or any other line break but LF or CR LF, inside a line, even a comment.
-- So are a schedule with no observations, two observations with one name, an observation with fewer
-  than two stations or with one listed twice, and a station that's in two observations at once.
+- So are a schedule with no observations, two observations with one name, an observation with no
+  pair or with a station listed twice, and a station that's booked for two observations at once.
 - So is a quoted cell that has swallowed a row, as two ditto marks would: one with a line break, five or
   more commas, and a time that stands alone among them. Other cells may have several lines.
 - One `clear` ends a fault, however many times it was logged.
