@@ -1,5 +1,5 @@
 // Short ways to write the inputs of a test.
-import ./schedule { Observation }
+import ./schedule { Assignment }
 import ./seconds { Span, timestamp }
 import ./station_log { StationLog }
 
@@ -16,12 +16,7 @@ pub fn log_of(station: Str, entries: Str) -> StationLog {
   station_log.read(text)
 }
 
-// An observation by Ht and Wz, which is named after its source.
-pub fn observation_of(source: Str, from: Int, to: Int) -> Observation {
-  Observation {
-    name: source.lower_ascii(),
-    source,
-    span: Span { from, to },
-    stations: ["Ht", "Wz"],
-  }
+// A station's part of an observation that's named after its source.
+pub fn assignment_of(source: Str, from: Int, to: Int) -> Assignment {
+  Assignment { name: source.lower_ascii(), source, span: Span { from, to } }
 }

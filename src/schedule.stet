@@ -10,6 +10,13 @@ pub data Observation {
   stations: List<Text>,  // They're sorted, so that a pair is always named the same way.
 } where span.from < span.to
 
+// An observation as one station has it: `span` is that station's own part.
+pub data Assignment { name: Text, source: Text, span: Span } where span.from < span.to
+
+pub fn Observation.assignment(self) -> Assignment {
+  Assignment { name: @name, source: @source, span: @span }
+}
+
 pub spec fn Observation.has_pair(self, a: Text, b: Text) -> Bool {
   a < b and @stations.has(a) and @stations.has(b)
 }

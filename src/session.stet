@@ -3,7 +3,7 @@ part session_terms
 
 import ./dish { State }
 import ./overlap { Overlap }
-import ./schedule { Observation }
+import ./schedule { Assignment, Observation }
 import ./seconds { Second, Span }
 import ./timeline { Timeline }
 import ./visit { Cause, Due, Follower, Visit }
@@ -70,7 +70,7 @@ pub fn Session.rebuild(edit self, observation: Observation) -> Rebuilt {
     }
 
     edit follower = @followers.get(station) else panic("every scheduled station is followed")
-    visits.push(follower.attend(observation))
+    visits.push(follower.attend(observation.assignment()))
   }
 
   pairs = pairs_of(visits, observation.span)

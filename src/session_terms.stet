@@ -22,8 +22,10 @@ spec fn states_of(logs: Logs, station: Text) -> Timeline<State> {
   logs.get(station) else Timeline.new(dish.unlogged)
 }
 
-spec fn attended_by(station: Text, observations: [Observation]) -> List<Observation> {
-  observations.filter(observation => observation.stations.has(station))
+spec fn attended_by(station: Text, observations: [Observation]) -> List<Assignment> {
+  observations
+    .filter(observation => observation.stations.has(station))
+    .map(observation => observation.assignment())
 }
 
 spec fn follows(follower: Follower, station: Text, logs: Logs, done: [Observation]) -> Bool {
@@ -41,10 +43,10 @@ spec fn is_visit_of(
   due = Due {
     states: states_of(logs, station),
     earlier: attended_by(station, earlier),
-    observation,
+    assignment: observation.assignment(),
   }
 
-  visit.is_faithful(found.causes, due.states, observation) and due.is_explained_by(found.causes)
+  visit.is_faithful(found.causes, due.states, due.assignment) and due.is_explained_by(found.causes)
 }
 
 // SPEC.md's rule: how many seconds of `from..to` both dishes spent observing `source`.

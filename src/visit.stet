@@ -1,9 +1,10 @@
 // Follows one station through its observations, and says why it lost each second that it lost.
+// Here an observation's start, end and seconds are always those of the station's own part.
 part visit_terms
 
 import ./dish { State }
 import ./halt
-import ./schedule { Observation }
+import ./schedule { Assignment }
 import ./seconds { Second, Span, latest }
 import ./timeline { Timeline }
 
@@ -35,10 +36,10 @@ pub data Visit { causes: Timeline<Cause?>, carry_over: CarryOver? }
 pub spec fn is_faithful(
   causes: Timeline<Cause?>,
   states: Timeline<State>,
-  observation: Observation,
+  assignment: Assignment,
 ) -> Bool {
-  every second in observation.span.from..observation.span.to {
-    (causes.at(second) is none) == states.at(second).is_observing(observation.source)
+  every second in assignment.span.from..assignment.span.to {
+    (causes.at(second) is none) == states.at(second).is_observing(assignment.source)
   }
 }
 
@@ -57,7 +58,7 @@ type Overrun = lateness | stay
 
 pub type Follower {
   pub readonly states: Timeline<State>,
-  pub readonly attended: ProofOnly<List<Observation>> = proof_only([]),
+  pub readonly attended: ProofOnly<List<Assignment>> = proof_only([]),
   // The sources that the dish may still be busy with: that of its previous observation, and those
   // of the ones before if it hadn't got past them by then.
   backlog: Set<Text> = Set(),
@@ -84,86 +85,86 @@ spec fn has_missed(states: Timeline<State>, late: LateArrival, seconds: Int) -> 
 }
 
 // Call this for each of the station's observations, in order.
-pub fn Follower.attend(edit self, observation: Observation) -> Visit {
-  proved require @is_free_for(observation)
+pub fn Follower.attend(edit self, assignment: Assignment) -> Visit {
+  proved require @is_free_for(assignment)
   claim identical(@states, old @states)
-  claim @attended == old @attended + [observation]
-  claim is_faithful(result.causes, @states, observation)
+  claim @attended == old @attended + [assignment]
+  claim is_faithful(result.causes, @states, assignment)
 
   // Each second has just the cause that README.md gives it.
-  claim (old self).due_at(observation).is_explained_by(result.causes)
+  claim (old self).due_at(assignment).is_explained_by(result.causes)
 
   // The nth second can only be carried over if the dish missed the first n of its previous
   // observation.
-  claim every second in observation.span.from..observation.span.to {
+  claim every second in assignment.span.from..assignment.span.to {
     if result.causes.at(second) == :carried_over {
       (old @previous) is some(previous)
-        and has_missed(@states, previous, second + 1 - observation.span.from)
+        and has_missed(@states, previous, second + 1 - assignment.span.from)
     }
   }
 
   // No delay outlasts a long gap, a long halt, or a second in which the dish had no log, strayed or
   // had caught up.
-  claim every second in observation.span.from..observation.span.to {
+  claim every second in assignment.span.from..assignment.span.to {
     if result.causes.at(second) == :carried_over {
       (old @attended).last() is some(blamed)
         and result.carry_over?.from == blamed.name
-        and observation.span.from - blamed.span.to <= 600
+        and assignment.span.from - blamed.span.to <= 600
         and every since in blamed.span.to..=second {
           @states.at(since).is_logged
             and (@states.at(since).pointing is not :idle or halt.halts_briefly(@states, since))
-            and not (old self).due_at(observation).strays(since)
-            and not tracks(@states.at(since), observation.source)
+            and not (old self).due_at(assignment).strays(since)
+            and not tracks(@states.at(since), assignment.source)
         }
     }
   }
 
   // None is blamed on an observation that the dish had left by its end, unless it swallowed that
   // one.
-  claim every second in observation.span.from..observation.span.to {
+  claim every second in assignment.span.from..assignment.span.to {
     if result.causes.at(second) == :carried_over
         and last_due(@states, old @attended) is some(blamed) {
-      aims_at(@states.at(blamed.observation.span.to), blamed.observation.source)
-        or halt.halts_briefly(@states, blamed.observation.span.to)
+      aims_at(@states.at(blamed.assignment.span.to), blamed.assignment.source)
+        or halt.halts_briefly(@states, blamed.assignment.span.to)
         or blamed.is_swallowed()
     }
   }
 
   // Nor is one blamed on an observation that had already brought the dish to this one's source.
-  claim every second in observation.span.from..observation.span.to {
+  claim every second in assignment.span.from..assignment.span.to {
     if result.causes.at(second) == :carried_over and (old @attended).last() is some(blamed) {
       every during in blamed.span.from..blamed.span.to {
-        if tracks(@states.at(during), blamed.source) { blamed.source != observation.source }
+        if tracks(@states.at(during), blamed.source) { blamed.source != assignment.source }
       }
     }
   }
 
   claim if @previous is some(previous) {
-    previous.source == observation.source and previous.span == observation.span
+    previous.source == assignment.source and previous.span == assignment.span
   }
 
-  seconds_late = @seconds_late(observation)
-  carry_over = @carry_over(observation)
+  seconds_late = @seconds_late(assignment)
+  carry_over = @carry_over(assignment)
   carried = carry_over?.seconds else 0
-  causes = @causes_during(observation, carried)
-  last = halt.stand_in(@states, observation.span.to - 1)
-  is_still_late = @is_late(observation, last)
+  causes = @causes_during(assignment, carried)
+  last = halt.stand_in(@states, assignment.span.to - 1)
+  is_still_late = @is_late(assignment, last)
 
   // If a brief halt covers the whole observation, `last` is before its start.
-  is_swallowed = max(last - observation.span.from, 0) < carried
-  can_stay = is_swallowed or @states.at(last).target() == observation.source
-  if not @is_stuck(@states.at(last), observation.source) { @backlog.clear() }
-  @backlog.add(observation.source)
-  @attended = proof_only(@attended + [observation])
+  is_swallowed = max(last - assignment.span.from, 0) < carried
+  can_stay = is_swallowed or @states.at(last).target() == assignment.source
+  if not @is_stuck(@states.at(last), assignment.source) { @backlog.clear() }
+  @backlog.add(assignment.source)
+  @attended = proof_only(@attended + [assignment])
   @previous = if seconds_late > 0 or is_still_late {
     LateArrival {
-      name: observation.name,
-      source: observation.source,
-      span: observation.span,
+      name: assignment.name,
+      source: assignment.source,
+      span: assignment.span,
       seconds: seconds_late,
       is_still_late,
       can_stay,
-      began_at: carry_over?.began_at else observation.name,
+      began_at: carry_over?.began_at else assignment.name,
     }
   } else {
     none
@@ -173,42 +174,42 @@ pub fn Follower.attend(edit self, observation: Observation) -> Visit {
 }
 
 // This looks only at where the dish pointed, so a delay that a fault hides can still carry over.
-fn Follower.seconds_late(self, observation: Observation) -> Size {
-  claim result == @due_at(observation).late_seconds()
-  claim every second in observation.span.from..observation.span.from + result {
-    not tracks(@states.at(second), observation.source)
+fn Follower.seconds_late(self, assignment: Assignment) -> Size {
+  claim result == @due_at(assignment).late_seconds()
+  claim every second in assignment.span.from..assignment.span.from + result {
+    not tracks(@states.at(second), assignment.source)
   }
 
-  approach = Span { from: observation.span.from, to: @arrival(observation) }
-  spec due = @due_at(observation)
+  approach = Span { from: assignment.span.from, to: @arrival(assignment) }
+  spec due = @due_at(assignment)
   proof count_same(
     range_list(approach.from, approach.to),
-    second => @is_behind(@states.at(second), observation.source),
+    second => @is_behind(@states.at(second), assignment.source),
     second => due.is_late(second),
   )
-  prove range_list(approach.to, observation.span.to).count(second => due.is_late(second)) == 0
-  @states.count_seconds(approach, state => @is_behind(state, observation.source))
+  prove range_list(approach.to, assignment.span.to).count(second => due.is_late(second)) == 0
+  @states.count_seconds(approach, state => @is_behind(state, assignment.source))
 }
 
 // A dish that was late for its previous observation passes on the time for which it stayed past
 // that one's end, but no more than it was late by.
-fn Follower.carry_over(self, observation: Observation) -> CarryOver? {
+fn Follower.carry_over(self, assignment: Assignment) -> CarryOver? {
   claim if result is some(carry) {
     @previous is some(previous) and has_missed(@states, previous, carry.seconds)
   }
 
-  claim if @is_free_for(observation) {
-    every second in observation.span.from..observation.span.to {
-      @due_at(observation).is_carried(second)
-        == (second < observation.span.from + (result?.seconds else 0))
+  claim if @is_free_for(assignment) {
+    every second in assignment.span.from..assignment.span.to {
+      @due_at(assignment).is_carried(second)
+        == (second < assignment.span.from + (result?.seconds else 0))
     }
   }
 
   previous = try @previous
-  if not previous.can_stay or observation.span.from - previous.span.to > max_gap { return none }
+  if not previous.can_stay or assignment.span.from - previous.span.to > max_gap { return none }
 
   // If both are of one source, a dish that arrived for the first has already caught up.
-  if previous.source == observation.source {
+  if previous.source == assignment.source {
     arrival = @states.first_second(previous.span, state => state.is_tracking(previous.source))
     if arrival < previous.span.to { return none }
   }
@@ -217,7 +218,7 @@ fn Follower.carry_over(self, observation: Observation) -> CarryOver? {
   prove last_due(@states, @attended) is some(due) and identical(due.ended(), ended)
   proof arrival_ends_lateness(ended, previous.span.to)
 
-  most = @end_of_delay(previous.span.to, observation) - observation.span.from
+  most = @end_of_delay(previous.span.to, assignment) - assignment.span.from
   if most <= 0 { return none }
   late_after = if previous.is_still_late { @overrun(:lateness, previous, most) } else { 0 }
   seconds = min(previous.seconds + late_after, @overrun(:stay, previous, most))
@@ -227,19 +228,19 @@ fn Follower.carry_over(self, observation: Observation) -> CarryOver? {
 
 // The first second since `from` in which the dish had caught up, strayed, stopped for long or had
 // no log, or else the observation's end.
-fn Follower.end_of_delay(self, from: Second, observation: Observation) -> Second {
-  spec due = @due_at(observation)
-  claim from <= result <= max(from, observation.span.to)
+fn Follower.end_of_delay(self, from: Second, assignment: Assignment) -> Second {
+  spec due = @due_at(assignment)
+  claim from <= result <= max(from, assignment.span.to)
   claim every since in from..result { due.is_coming(since) or due.pauses(since) }
-  claim result >= observation.span.to or not (due.is_coming(result) or due.pauses(result))
+  claim result >= assignment.span.to or not (due.is_coming(result) or due.pauses(result))
 
   var second = from
-  while second < observation.span.to {
+  while second < assignment.span.to {
     invariant every since in from..second { due.is_coming(since) or due.pauses(since) }
 
-    if @is_behind(@states.at(second), observation.source) {
-      second = @states.next_change(second, observation.span.to)
-    } else if @is_paused(second, observation.source) {
+    if @is_behind(@states.at(second), assignment.source) {
+      second = @states.next_change(second, assignment.span.to)
+    } else if @is_paused(second, assignment.source) {
       second += 1
     } else {
       break
@@ -282,33 +283,33 @@ fn Follower.overrun(self, kind: Overrun, previous: LateArrival, most: Size) -> S
   min(count, most)
 }
 
-fn Follower.causes_during(self, observation: Observation, carried: Size) -> Timeline<Cause?> {
-  claim is_faithful(result, @states, observation)
-  claim every second in observation.span.from..observation.span.to {
-    if result.at(second) == :carried_over { second < observation.span.from + carried }
+fn Follower.causes_during(self, assignment: Assignment, carried: Size) -> Timeline<Cause?> {
+  claim is_faithful(result, @states, assignment)
+  claim every second in assignment.span.from..assignment.span.to {
+    if result.at(second) == :carried_over { second < assignment.span.from + carried }
   }
 
-  claim every second in observation.span.from..observation.span.to {
-    result.at(second) == @cause_if_carried(observation, carried, second)
+  claim every second in assignment.span.from..assignment.span.to {
+    result.at(second) == @cause_if_carried(assignment, carried, second)
   }
 
-  span = observation.span
-  arrival = @arrival(observation)
+  span = assignment.span
+  arrival = @arrival(assignment)
   carried_until = min(span.from + carried, span.to)
   var causes = Timeline.new<Cause?>(none), second = span.from
   while second < span.to {
     invariant every done in span.from..second {
-      (causes.at(done) is none) == @states.at(done).is_observing(observation.source)
+      (causes.at(done) is none) == @states.at(done).is_observing(assignment.source)
     }
 
     invariant every done in span.from..second {
-      causes.at(done) == @cause_if_carried(observation, carried, done)
+      causes.at(done) == @cause_if_carried(assignment, carried, done)
     }
 
     state = @states.at(second)
-    is_late = second < arrival and @is_behind(state, observation.source)
+    is_late = second < arrival and @is_behind(state, assignment.source)
     is_carried = second < carried_until
-    causes.set_from(second, cause_of(state, observation.source, reason_away(is_late, is_carried)))
+    causes.set_from(second, cause_of(state, assignment.source, reason_away(is_late, is_carried)))
     second = @states.next_change(second, if is_carried { carried_until } else { span.to })
   }
 
@@ -332,12 +333,12 @@ fn cause_of(state: State, source: Str, if_away: Cause) -> Cause? {
 }
 
 // The first second of the observation in which the dish tracked its source, or else its end.
-fn Follower.arrival(self, observation: Observation) -> Second {
-  @states.first_second(observation.span, state => state.is_tracking(observation.source))
+fn Follower.arrival(self, assignment: Assignment) -> Second {
+  @states.first_second(assignment.span, state => state.is_tracking(assignment.source))
 }
 
-fn Follower.is_late(self, observation: Observation, second: Second) -> Bool {
-  @is_behind(@states.at(second), observation.source) and second < @arrival(observation)
+fn Follower.is_late(self, assignment: Assignment, second: Second) -> Bool {
+  @is_behind(@states.at(second), assignment.source) and second < @arrival(assignment)
 }
 
 // Whether the dish is following the schedule but isn't on `source` yet.

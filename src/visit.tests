@@ -1,4 +1,4 @@
-import ./samples { log_of, observation_of }
+import ./samples { log_of, assignment_of }
 import ./tally { Tally }
 
 table symbol(cause: Cause) -> Str {
@@ -16,7 +16,7 @@ fn picture(sources: Str, entries: Str) -> Text {
   var follower = Follower.new(log_of("Ht", entries).states), parts = List<Text>()
   for index, source in sources.words().list() {
     from = 10 * (index + 1)
-    visit = follower.attend(observation_of(source, from, from + 6))
+    visit = follower.attend(assignment_of(source, from, from + 6))
     parts.push(
       List.filled_by(6, i => visit.causes.at(from + i).map(c => symbol(c)) else "#").join("")
     )
@@ -94,20 +94,20 @@ test "a delay that a fault hides still carries over" {
 test "a chain of delays is traced to where it began" {
   entries = "0 turn A; 13 track A; 19 turn B; 23 track B; 28 turn C; 32 track C; 36 turn D; 99 note"
   var follower = Follower.new(log_of("Ht", entries).states)
-  expect follower.attend(observation_of("A", 10, 16)).carry_over is none
-  expect follower.attend(observation_of("B", 20, 26)).carry_over
+  expect follower.attend(assignment_of("A", 10, 16)).carry_over is none
+  expect follower.attend(assignment_of("B", 20, 26)).carry_over
     == CarryOver { seconds: 3, from: "a", began_at: "a" }
-  expect follower.attend(observation_of("C", 30, 36)).carry_over
+  expect follower.attend(assignment_of("C", 30, 36)).carry_over
     == CarryOver { seconds: 2, from: "b", began_at: "a" }
-  expect follower.attend(observation_of("D", 40, 46)).carry_over is none
+  expect follower.attend(assignment_of("D", 40, 46)).carry_over is none
 }
 
 // Returns the seconds that are called late, and carried over, in each observation.
 fn delays(observations: [(Str, Int, Int)], entries: Str) -> List<(Int, Int)> {
   var follower = Follower.new(log_of("Ht", entries).states), found = List<(Int, Int)>()
   for (source, from, to) in observations {
-    observation = observation_of(source, from, to)
-    tally = Tally.of(follower.attend(observation).causes, observation.span)
+    assignment = assignment_of(source, from, to)
+    tally = Tally.of(follower.attend(assignment).causes, assignment.span)
     found.push((tally.lost_to(:late), tally.lost_to(:carried_over)))
   }
 

@@ -3,12 +3,10 @@
 part of visit
 
 // A dish that's due at an observation. `earlier` has its observations before that one, in order.
-pub spec data Due { states: Timeline<State>, earlier: List<Observation>, observation: Observation }
+pub spec data Due { states: Timeline<State>, earlier: List<Assignment>, assignment: Assignment }
 
 pub spec fn Due.is_explained_by(self, causes: Timeline<Cause?>) -> Bool {
-  every second in @observation.span.from..@observation.span.to {
-    causes.at(second) == @cause(second)
-  }
+  every second in @assignment.span.from..@assignment.span.to { causes.at(second) == @cause(second) }
 }
 
 spec fn Due.cause(self, second: Second) -> Cause? {
@@ -16,7 +14,7 @@ spec fn Due.cause(self, second: Second) -> Cause? {
   if not state.is_logged { return :no_log }
   if state.has_fault { return :fault }
   if state.pointing is :idle { return :idle }
-  if not tracks(state, @observation.source) and not @is_late(second) { return :off_source }
+  if not tracks(state, @assignment.source) and not @is_late(second) { return :off_source }
   if @is_carried(second) { return :carried_over }
   if @is_late(second) { return :late }
   if not state.is_recording { return :not_recording }
@@ -30,14 +28,14 @@ spec fn aims_at(state: State, source: Text) -> Bool {
 }
 
 // An observation's last second, or the one that stands in for it.
-spec fn last_second(states: Timeline<State>, observation: Observation) -> Second {
-  halt.before_halt(states, observation.span.to - 1)
+spec fn last_second(states: Timeline<State>, assignment: Assignment) -> Second {
+  halt.before_halt(states, assignment.span.to - 1)
 }
 
 // Whether a dish may still be busy with `source` after these observations.
-spec fn owes(states: Timeline<State>, observations: [Observation], source: Text) -> Bool {
-  last = observations.last() else return false
-  before = observations[..observations.size - 1]
+spec fn owes(states: Timeline<State>, assignments: [Assignment], source: Text) -> Bool {
+  last = assignments.last() else return false
+  before = assignments[..assignments.size - 1]
   source == last.source
     or (states.at(last_second(states, last)).pointing is :turning(target) | :tracking(target)
       and target != last.source
@@ -47,7 +45,7 @@ spec fn owes(states: Timeline<State>, observations: [Observation], source: Text)
 
 spec fn Due.strays(self, second: Second) -> Bool {
   any other in @states.at(second).also_aimed_at {
-    other != @observation.source and not owes(@states, @earlier, other)
+    other != @assignment.source and not owes(@states, @earlier, other)
   }
 }
 
@@ -60,34 +58,34 @@ spec fn Due.is_coming(self, second: Second) -> Bool {
   if @strays(second) { return false }
   match @states.at(second).pointing {
     :idle => false
-    :turning(target) => target == @observation.source or owes(@states, @earlier, target)
-    :tracking(target) => target != @observation.source and owes(@states, @earlier, target)
+    :turning(target) => target == @assignment.source or owes(@states, @earlier, target)
+    :tracking(target) => target != @assignment.source and owes(@states, @earlier, target)
   }
 }
 
 spec fn Due.is_late(self, second: Second) -> Bool {
-  @is_coming(second) and every before in @observation.span.from..second {
-    not tracks(@states.at(before), @observation.source)
+  @is_coming(second) and every before in @assignment.span.from..second {
+    not tracks(@states.at(before), @assignment.source)
   }
 }
 
 spec fn Due.late_seconds(self) -> Int {
-  range_list(@observation.span.from, @observation.span.to).count(second => @is_late(second))
+  range_list(@assignment.span.from, @assignment.span.to).count(second => @is_late(second))
 }
 
 spec fn Due.never_arrives(self) -> Bool {
-  every second in @observation.span.from..@observation.span.to {
-    not tracks(@states.at(second), @observation.source)
+  every second in @assignment.span.from..@assignment.span.to {
+    not tracks(@states.at(second), @assignment.source)
   }
 }
 
-spec fn last_due(states: Timeline<State>, observations: [Observation]) -> Due? {
-  observation = try observations.last()
-  Due { states, earlier: observations[..observations.size - 1], observation }
+spec fn last_due(states: Timeline<State>, assignments: [Assignment]) -> Due? {
+  assignment = try assignments.last()
+  Due { states, earlier: assignments[..assignments.size - 1], assignment }
 }
 
 // The same dish once the observation has ended, and has settled which sources it had got past.
-spec fn Due.ended(self) -> Due { Due { ..self, earlier: @earlier + [@observation] } }
+spec fn Due.ended(self) -> Due { Due { ..self, earlier: @earlier + [@assignment] } }
 
 spec fn Due.keeps_up(self, kind: Overrun, second: Second) -> Bool {
   match kind {
@@ -107,11 +105,11 @@ spec fn Due.kept_up(self, kind: Overrun, second: Second) -> Int {
   if @pauses(second) { @kept_up(kind, second + 1) } else { 0 }
 }
 
-spec fn Due.is_still_late(self) -> Bool { @is_late(last_second(@states, @observation)) }
+spec fn Due.is_still_late(self) -> Bool { @is_late(last_second(@states, @assignment)) }
 
 spec fn Due.late_by(self) -> Int {
   @late_seconds()
-    + if @is_still_late() { @ended().kept_up(:lateness, @observation.span.to) } else { 0 }
+    + if @is_still_late() { @ended().kept_up(:lateness, @assignment.span.to) } else { 0 }
 }
 
 // Whether the last second was carried over. One that stands in from before the start counts as the
@@ -119,13 +117,13 @@ spec fn Due.late_by(self) -> Int {
 spec fn Due.is_swallowed(self) -> Bool {
   decreases 3 * @earlier.size + 1
 
-  @is_carried(max(last_second(@states, @observation), @observation.span.from))
+  @is_carried(max(last_second(@states, @assignment), @assignment.span.from))
 }
 
 spec fn Due.can_stay(self) -> Bool {
   decreases 3 * @earlier.size + 2
 
-  aims_at(@states.at(last_second(@states, @observation)), @observation.source) or @is_swallowed()
+  aims_at(@states.at(last_second(@states, @assignment)), @assignment.source) or @is_swallowed()
 }
 
 // The nth second is carried over if the dish was at least n seconds late for its previous
@@ -136,13 +134,13 @@ spec fn Due.is_carried(self, second: Second) -> Bool {
   decreases 3 * @earlier.size
 
   previous = last_due(@states, @earlier) else return false
-  end = previous.observation.span.to
-  n = second + 1 - @observation.span.from
+  end = previous.assignment.span.to
+  n = second + 1 - @assignment.span.from
   n <= previous.late_by()
     and previous.can_stay()
     and n <= previous.ended().kept_up(:stay, end)
-    and @observation.span.from <= end + 600
-    and (previous.observation.source != @observation.source or previous.never_arrives())
+    and @assignment.span.from <= end + 600
+    and (previous.assignment.source != @assignment.source or previous.never_arrives())
     and every since in end..=second { @is_coming(since) or @pauses(since) }
 }
 
@@ -152,26 +150,26 @@ spec fn Due.is_carried(self, second: Second) -> Bool {
 pub proof fn only_lateness_is_passed_on(due: Due, second: Second) {
   require due.cause(second) == :carried_over
   claim last_due(due.states, due.earlier) is some(previous)
-    and second - due.observation.span.from
-      < range_list(previous.observation.span.from, previous.observation.span.to)
+    and second - due.assignment.span.from
+      < range_list(previous.assignment.span.from, previous.assignment.span.to)
           .count(at => previous.cause(at) is some(:late | :carried_over | :fault))
-        + range_list(previous.observation.span.to, latest).count(at => previous.is_late(at))
+        + range_list(previous.assignment.span.to, latest).count(at => previous.is_late(at))
 
   if last_due(due.states, due.earlier) is some(previous) and previous.is_still_late() {
-    overrun_is_lateness(previous, previous.observation.span.to)
+    overrun_is_lateness(previous, previous.assignment.span.to)
   }
 }
 
 proof fn overrun_is_lateness(due: Due, from: Second) {
-  require every before in due.observation.span.from..from {
-    not tracks(due.states.at(before), due.observation.source)
+  require every before in due.assignment.span.from..from {
+    not tracks(due.states.at(before), due.assignment.source)
   }
 
   decreases latest - from
   claim due.ended().kept_up(:lateness, from)
     <= range_list(from, latest).count(at => due.is_late(at))
 
-  if from < latest and not tracks(due.states.at(from), due.observation.source) {
+  if from < latest and not tracks(due.states.at(from), due.assignment.source) {
     overrun_is_lateness(due, from + 1)
   }
 }
@@ -180,7 +178,7 @@ proof fn overrun_is_lateness(due: Due, from: Second) {
 proof fn arrival_ends_lateness(due: Due, from: Second) {
   decreases latest - from
   claim every second in from..=latest {
-    if tracks(due.states.at(second), due.observation.source) {
+    if tracks(due.states.at(second), due.assignment.source) {
       due.kept_up(:lateness, from) <= second - from
     }
   }
@@ -196,35 +194,35 @@ proof fn count_stretch(due: Due, kind: Overrun, from: Second, to: Second) {
   if from < to { count_stretch(due, kind, from + 1, to) }
 }
 
-spec fn Follower.due_at(self, observation: Observation) -> Due {
-  Due { states: @states, earlier: @attended, observation }
+spec fn Follower.due_at(self, assignment: Assignment) -> Due {
+  Due { states: @states, earlier: @attended, assignment }
 }
 
 // Whether what a follower keeps of its previous observation is true of it.
 spec fn is_record_of(kept: LateArrival?, previous: Due?) -> Bool {
   due = previous else return kept is none
   late = kept else return due.late_seconds() == 0 and not due.is_still_late()
-  late.name == due.observation.name
-    and late.source == due.observation.source
-    and late.span == due.observation.span
+  late.name == due.assignment.name
+    and late.source == due.assignment.source
+    and late.span == due.assignment.span
     and late.seconds == due.late_seconds()
     and late.is_still_late == due.is_still_late()
     and late.can_stay == due.can_stay()
 }
 
 // Whether the observation starts after the last one that the dish attended has ended.
-pub spec fn Follower.is_free_for(self, observation: Observation) -> Bool {
-  if @attended.last() is some(last) { last.span.to <= observation.span.from } else { true }
+pub spec fn Follower.is_free_for(self, assignment: Assignment) -> Bool {
+  if @attended.last() is some(last) { last.span.to <= assignment.span.from } else { true }
 }
 
 // A step of the proof: the code's cause for a second, if the first `carried` are carried over.
 spec fn Follower.cause_if_carried(
   self,
-  observation: Observation,
+  assignment: Assignment,
   carried: Int,
   second: Second,
 ) -> Cause? {
-  is_late = @due_at(observation).is_late(second)
-  is_carried = second < observation.span.from + carried
-  cause_of(@states.at(second), observation.source, reason_away(is_late, is_carried))
+  is_late = @due_at(assignment).is_late(second)
+  is_carried = second < assignment.span.from + carried
+  cause_of(@states.at(second), assignment.source, reason_away(is_late, is_carried))
 }
