@@ -12,8 +12,8 @@ pub fn describe(observation: Observation, rebuilt: Rebuilt) -> Text {
     + " for {span.size()} s\n"
   width = "{span.size()}".size
   for pair in rebuilt.pairs {
-    first = observation.stations[pair.first]
-    second = observation.stations[pair.second]
+    first = observation.parts[pair.first].station
+    second = observation.parts[pair.second].station
     tally = pair.overlap.tally
     text.add("  {pair_name(first, second)}: {tally.usable} s usable, {tally.lost()} s lost\n")
     if tally.lost() == 0 { continue }

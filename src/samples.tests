@@ -1,5 +1,5 @@
 // Short ways to write the inputs of a test.
-import ./schedule { Assignment }
+import ./schedule { Assignment, Part }
 import ./seconds { Span, timestamp }
 import ./station_log { StationLog }
 
@@ -19,4 +19,8 @@ pub fn log_of(station: Str, entries: Str) -> StationLog {
 // A station's part of an observation that's named after its source.
 pub fn assignment_of(source: Str, from: Int, to: Int) -> Assignment {
   Assignment { name: source.lower_ascii(), source, span: Span { from, to } }
+}
+
+pub fn part_at(station: Str, from: Int, to: Int) -> Part {
+  Part { station, span: Span { from, to } }
 }

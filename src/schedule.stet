@@ -3,27 +3,42 @@ import csv
 import ./input { Mistake, read_instant, read_name }
 import ./seconds { Second, Span }
 
+// The seconds of an observation that one station is scheduled for.
+pub data Part { station: Text, span: Span } where span.from < span.to
+
 pub data Observation {
   name: Text,
   source: Text,
   span: Span,
-  stations: List<Text>,  // They're sorted, so that a pair is always named the same way.
+  parts: List<Part>,  // They're sorted by station, so that a pair is always named the same way.
 } where span.from < span.to
 
 // An observation as one station has it: `span` is that station's own part.
 pub data Assignment { name: Text, source: Text, span: Span } where span.from < span.to
 
-pub fn Observation.assignment(self) -> Assignment {
-  Assignment { name: @name, source: @source, span: @span }
+pub fn Observation.assignment(self, part: Part) -> Assignment {
+  Assignment { name: @name, source: @source, span: part.span }
 }
 
-pub spec fn Observation.has_pair(self, a: Text, b: Text) -> Bool {
-  a < b and @stations.has(a) and @stations.has(b)
+pub spec fn Observation.part_of(self, station: Text) -> Part? {
+  @parts[try @parts.find_where(part => part.station == station)]
+}
+
+// The seconds that the pair a/b is scheduled for, or none if they aren't a pair here.
+pub spec fn Observation.pair_span(self, a: Text, b: Text) -> Span? {
+  if a >= b { return none }
+  (try @part_of(a)).span.shared_with((try @part_of(b)).span)
 }
 
 // The seconds that are scheduled for all of its pairs together.
 pub spec fn Observation.pair_seconds(self) -> Int {
-  @stations.size * (@stations.size - 1) / 2 * @span.size()
+  range_list(0, @parts.size).sum(first => seconds_with_later(@parts, first))
+}
+
+// The seconds that one part shares with each of those after it, added up.
+pub spec fn seconds_with_later(parts: [Part], first: Int) -> Int {
+  own = parts.get(first) else return 0
+  parts[first + 1..].sum(later => own.span.seconds_shared(later.span))
 }
 
 pub type Schedule {
@@ -39,26 +54,36 @@ pub type Schedule {
     every i in 0..j { not clash(@observations[i], @observations[j]) }
   }
   claim @observations.size > 0
-  claim every observation in @observations { is_line_up(observation.stations) }
+  claim every observation in @observations { observation.is_well_formed() }
   claim every observation in @observations {
-    every station in observation.stations { @stations.has(station) }
+    every part in observation.parts { @stations.has(part.station) }
   }
 
-// Whether there are two or more names, in order and with none twice.
-pub spec fn is_line_up(names: [Text]) -> Bool {
-  names.size >= 2 and every j in 0..names.size {
-    every i in 0..j { names[i] < names[j] }
+pub spec fn Observation.is_well_formed(self) -> Bool {
+  is_line_up(@parts)
+    and every part in @parts { @span.from <= part.span.from and part.span.to <= @span.to }
+}
+
+// Whether there are two or more stations, in order and with none twice.
+pub spec fn is_line_up(parts: [Part]) -> Bool {
+  parts.size >= 2 and every j in 0..parts.size {
+    every i in 0..j { parts[i].station < parts[j].station }
   }
 }
 
-// Whether two observations need one station in the same second.
+// Whether two observations have one station booked for the same second. A booking runs from the
+// observation's start to the end of the station's part.
 pub spec fn clash(a: Observation, b: Observation) -> Bool {
-  max(a.span.from, b.span.from) < min(a.span.to, b.span.to)
-    and any station in a.stations { b.stations.has(station) }
+  any in_a in a.parts {
+    any in_b in b.parts {
+      in_a.station == in_b.station
+        and max(a.span.from, b.span.from) < min(in_a.span.to, in_b.span.to)
+    }
+  }
 }
 
 type Row { line: Int, observation: Observation }
-  claim is_line_up(@observation.stations)
+  claim @observation.is_well_formed()
 
 const columns = ["observation", "source", "start", "seconds", "stations"]
 
@@ -89,11 +114,14 @@ fn arrange(take rows: List<Row>) -> Schedule {
 
 fn stations_in(rows: [Row]) -> List<Text> {
   claim every row in rows {
-    every station in row.observation.stations { result.has(station) }
+    every part in row.observation.parts { result.has(part.station) }
   }
 
   var stations = Set<Text>()
-  for row in rows { stations.extend(row.observation.stations) }
+  for row in rows {
+    for part in row.observation.parts { stations.add(part.station) }
+  }
+
   stations.keys().sorted()
 }
 
@@ -154,11 +182,14 @@ fn cell(headings: [Text], cells: [Text], column: Str) -> Str {
 fn read_row(headings: [Text], cells: [Text], line: Size) -> Observation {
   if cells.size != headings.size { fail csv.ParseError { line, kind: :wrong_cell_count } }
   check_quotes(cells, line)
+  name = read_name(cell(headings, cells, "observation"), "observation", line)
+  source = read_name(cell(headings, cells, "source"), "source", line)
+  span = read_span(cell(headings, cells, "start"), cell(headings, cells, "seconds"), line)
   Observation {
-    name: read_name(cell(headings, cells, "observation"), "observation", line),
-    source: read_name(cell(headings, cells, "source"), "source", line),
-    span: read_span(cell(headings, cells, "start"), cell(headings, cells, "seconds"), line),
-    stations: read_stations(cell(headings, cells, "stations"), line),
+    name,
+    source,
+    span,
+    parts: read_parts(cell(headings, cells, "stations"), span, line),
   }
 }
 
@@ -181,7 +212,7 @@ fn read_span(start_text: Str, length_text: Str, line: Int) -> Span {
 
 fn end_of(start: Second, length: Int) -> Second? { Second.of(try length.checked_add(start)) }
 
-fn read_stations(text: Str, line: Int) -> List<Text> {
+fn read_parts(text: Str, span: Span, line: Int) -> List<Part> {
   claim if succeeds { is_line_up(result) }
 
   stations = text.words().map(word => read_name(word, "station", line)).sorted()
@@ -195,7 +226,7 @@ fn read_stations(text: Str, line: Int) -> List<Text> {
     }
   }
 
-  stations
+  stations.map(station => Part { station, span })
 }
 
 fn check_names(rows: [Row]) {
@@ -220,7 +251,7 @@ fn check_size(rows: [Row]) {
 }
 
 fn add_pair_seconds(total: Int, observation: Observation) -> Int? {
-  count = observation.stations.size
+  count = observation.parts.size
   pairs = (try count.checked_mul(count - 1)) / 2
   total.checked_add(try pairs.checked_mul(observation.span.size()))
 }
@@ -231,6 +262,9 @@ spec fn has_no_clash(rows: [Row], count: Int) -> Bool {
   }
 }
 
+// The row that has a station booked, and the end of its part there.
+data Booking { row: Size, until: Second }
+
 fn check_bookings(rows: [Row]) {
   proved require every j in 0..rows.size {
     every i in 0..j {
@@ -240,40 +274,41 @@ fn check_bookings(rows: [Row]) {
 
   claim succeeds == has_no_clash(rows, rows.size)
 
-  var latest = Map<Str, Size>()
+  var latest = Map<Str, Booking>()
   for index, row in rows {
     // A station's latest booking is the last of them to end, so a row that clears it clears them
     // all.
     invariant every i in 0..index {
-      every name in rows[i].observation.stations {
-        latest.get(name) is some(at) and rows[i].observation.span.to <= rows[at].observation.span.to
+      every each in rows[i].observation.parts {
+        latest.get(each.station) is some(last) and each.span.to <= last.until
       }
     }
 
-    for position, station in row.observation.stations {
-      invariant every name, at in latest {
-        at <= index
-          and rows[at].observation.stations.has(name)
-          and (at < index or row.observation.stations[..position].has(name))
+    for position, part in row.observation.parts {
+      invariant every name, last in latest {
+        last.row <= index and any k, each in rows[last.row].observation.parts {
+          each.station == name and each.span.to == last.until and (last.row < index or k < position)
+        }
       }
 
-      invariant every k in 0..position { latest.get(row.observation.stations[k]) == index }
+      invariant every each in row.observation.parts[..position] {
+        latest.get(each.station) == Booking { row: index, until: each.span.to }
+      }
+
       invariant every i in 0..index {
-        every name in rows[i].observation.stations {
-          latest.get(name) is some(at)
-            and rows[i].observation.span.to
-              <= if at == index { row.observation.span.from } else { rows[at].observation.span.to }
+        every each in rows[i].observation.parts {
+          latest.get(each.station) is some(last)
+            and each.span.to
+              <= if last.row == index { row.observation.span.from } else { last.until }
         }
       }
 
-      if latest.get(station) is some(earlier) {
-        booked = rows[earlier].observation
-        if booked.span.to > row.observation.span.from {
-          fail Mistake { line: row.line, message: "{station} is still in {booked.name} then" }
-        }
+      if latest.get(part.station) is some(booking) and booking.until > row.observation.span.from {
+        booked = rows[booking.row].observation
+        fail Mistake { line: row.line, message: "{part.station} is still in {booked.name} then" }
       }
 
-      latest[station] = index
+      latest[part.station] = Booking { row: index, until: part.span.to }
     }
   }
 }

@@ -1,3 +1,5 @@
+import ./samples { part_at }
+
 const header = "observation,source,start,seconds,stations\n"
 
 fn mistake_in(rows: Str) -> Text { mistake_in_file(header + rows) }
@@ -16,13 +18,13 @@ test "rows and stations are put in order" {
       name: "a",
       source: "3C84",
       span: Span { from: 0, to: 60 },
-      stations: ["Ho", "Ht"],
+      parts: [part_at("Ho", 0, 60), part_at("Ht", 0, 60)],
     },
     Observation {
       name: "b",
       source: "OJ287",
       span: Span { from: 60, to: 90 },
-      stations: ["Ht", "Wz"],
+      parts: [part_at("Ht", 60, 90), part_at("Wz", 60, 90)],
     },
   ]
 }

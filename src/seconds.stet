@@ -12,6 +12,25 @@ pub data Span { from: Second, to: Second } where from <= to
 
 pub fn Span.size(self) -> Size { @to - @from }
 
+pub spec fn Span.has(self, second: Second) -> Bool { @from <= second < @to }
+
+pub spec fn Span.seconds_shared(self, other: Span) -> Int {
+  max(min(@to, other.to) - max(@from, other.from), 0)
+}
+
+// The seconds that are in both spans, or none if they share none.
+pub fn Span.shared_with(self, other: Span) -> Span? {
+  claim every second: Second {
+    (result is some(both) and both.has(second)) == (@has(second) and other.has(second))
+  }
+
+  claim (result?.size() else 0) == @seconds_shared(other) and result?.size() != 0
+
+  from = max(@from, other.from)
+  to = min(@to, other.to)
+  if from < to { Span { from, to } } else { none }
+}
+
 // As in 2027-01-05T17:00:00Z.
 pub fn timestamp(second: Second) -> Text { "{time.Timestamp.of(Moment.from_seconds(second))}" }
 

@@ -3,15 +3,15 @@ part session_terms
 
 import ./dish { State }
 import ./overlap { Overlap }
-import ./schedule { Assignment, Observation }
+import ./schedule { Assignment, Observation, Part }
 import ./seconds { Second, Span }
 import ./timeline { Timeline }
 import ./visit { Cause, Due, Follower, Visit }
 
-// `first` and `second` are positions among the observation's stations, and `first` is the lower.
+// `first` and `second` are positions among the observation's parts, and `first` is the lower.
 pub data Pair { first: Size, second: Size, overlap: Overlap }
 
-// There's a visit for each of the observation's stations, in the same order.
+// There's a visit for each of the observation's parts, in the same order.
 pub data Rebuilt { visits: List<Visit>, pairs: List<Pair> }
 
 // The state of each dish in each second, by the name of its station.
@@ -45,7 +45,7 @@ pub fn Session.new(stations: [Text], take logs: Logs) -> Session {
 
 // Call this for each of the schedule's observations, in order.
 pub fn Session.rebuild(edit self, observation: Observation) -> Rebuilt {
-  proved require schedule.is_line_up(observation.stations)
+  proved require observation.is_well_formed()
   proved require every earlier in @done {
     earlier.span.from <= observation.span.from and not schedule.clash(earlier, observation)
   }
@@ -55,44 +55,43 @@ pub fn Session.rebuild(edit self, observation: Observation) -> Rebuilt {
 
   claim every pair in result.pairs {
     pair.overlap.tally.usable + pair.overlap.tally.lost()
-      == observation.span.to - observation.span.from
+      == observation.parts[pair.first].span.seconds_shared(observation.parts[pair.second].span)
   }
 
   var visits = List<Visit>()
-  for index, station in observation.stations {
+  for index, part in observation.parts {
     invariant every name, each in @followers {
-      has_attended = observation.stations[..index].has(name)
+      has_attended = any i in 0..index { observation.parts[i].station == name }
       follows(each, name, @logs, if has_attended { @done + [observation] } else { @done })
     }
 
     invariant every i in 0..index {
-      is_visit_of(visits[i], observation.stations[i], @logs, @done, observation)
+      is_visit_of(visits[i], observation.parts[i], @logs, @done, observation)
     }
 
-    edit follower = @followers.get(station) else panic("every scheduled station is followed")
-    visits.push(follower.attend(observation.assignment()))
+    edit follower = @followers.get(part.station) else panic("every scheduled station is followed")
+    visits.push(follower.attend(observation.assignment(part)))
   }
 
-  pairs = pairs_of(visits, observation.span)
+  pairs = pairs_of(visits, observation.parts)
   @done = proof_only(@done + [observation])
   Rebuilt { visits, pairs }
 }
 
-fn pairs_of(visits: [Visit], span: Span) -> List<Pair> {
-  claim has_each_pair_once(result, visits.size)
-  claim every pair in result { pair.is_from(visits, span) }
+fn pairs_of(visits: [Visit], parts: [Part]) -> List<Pair> {
+  require visits.size == parts.size
+  claim has_each_pair_once(result, parts)
+  claim every pair in result { pair.is_from(visits, parts) }
 
   var pairs = List<Pair>()
-  for first in 0..visits.size {
-    invariant every pair in pairs { pair.is_from(visits, span) }
+  for first in 0..parts.size {
+    invariant leads_to(pairs, parts, first, first + 1)
+    invariant every pair in pairs { pair.is_from(visits, parts) }
 
-    for second in first + 1..visits.size {
-      invariant if second < visits.size or second == first + 1 {
-        leads_to(pairs, visits.size, first, second)
-      } else {
-        leads_to(pairs, visits.size, first + 1, first + 2)
-      }
+    for second in first + 1..parts.size {
+      invariant leads_to(pairs, parts, first, second)
 
+      span = parts[first].span.shared_with(parts[second].span) else continue
       found = overlap.find(visits[first].causes, visits[second].causes, span)
       pairs.push(Pair { first, second, overlap: found })
     }

@@ -1,4 +1,5 @@
 import ./model
+import ./samples { log_of, part_at }
 import ./schedule
 import ./sessions
 import ./station_log
@@ -11,9 +12,8 @@ fn compare_with_model(seed: u64) -> Set<Text> {
     logs.map((name, log) => (copy name, station_log.read(sessions.log_file(name, log)).states))
   var session = Session.new(plan.stations, Map.of_pairs(states)), seen = Set<Text>()
   for index, observation in plan.observations {
-    span = observation.span
     for position, visit in session.rebuild(observation).visits {
-      station = observation.stations[position]
+      Part { station, span } = observation.parts[position]
       found = List.filled_by(span.size(), i => "{visit.causes.at(span.from + i)?.label else ""}")
       dish_model = model.Dish.new(logs.get(station) else [], scans, station)
       expect (seed, found) == (seed, dish_model.causes(scans[index]))
@@ -40,4 +40,16 @@ test "the made-up sessions have six stations, missing logs and observations at o
   expect made.any(one => one.missing.size >= 2)
   expect made.any(one => one.scans is [a, b, ..] and a.from == b.from)
   expect made.any(one => one.scans is [a, b, ..] and a.from < b.from < a.to)
+}
+
+test "a pair has the seconds that its parts share, and parts that only touch aren't a pair" {
+  parts: List<Part> = [part_at("Ho", 0, 30), part_at("Ht", 10, 60), part_at("Yg", 30, 70)]
+  states = log_of("Ht", "0 record on; 0 track A; 55 idle; 99 note").states
+  var session =
+    Session.new(["Ho", "Ht", "Yg"], Map.of(parts, part => (copy part.station, copy states)))
+  observation = Observation { name: "a", source: "A", span: Span { from: 0, to: 70 }, parts }
+  pairs = session.rebuild(observation).pairs
+  expect pairs.map(pair => (pair.first, pair.second)) == [(0, 1), (1, 2)]
+  expect pairs.map(pair => (pair.overlap.tally.usable, pair.overlap.tally.lost()))
+    == [(20, 0), (25, 5)]
 }

@@ -42,9 +42,9 @@ spec fn are_totals_of(summary: Summary, observations: [Observation], logs: Logs)
 }
 
 spec fn is_row_of(row: Tally, a: Text, b: Text, observations: [Observation], logs: Logs) -> Bool {
-  joint = observations.filter(observation => observation.has_pair(a, b))
-  row.scheduled == joint.sum(observation => observation.span.size())
-    and row.usable == joint.sum(observation => session.usable_seconds(logs, a, b, observation))
+  row.scheduled == observations.sum(observation => observation.pair_span(a, b)?.size() else 0)
+    and row.usable
+      == observations.sum(observation => session.usable_seconds(logs, a, b, observation))
 }
 
 proof fn totals_grow(
@@ -56,10 +56,9 @@ proof fn totals_grow(
   observation: Observation,
 ) {
   require are_totals_of(before, earlier, logs), after.has_added(before, observation, rebuilt.pairs)
-  require rebuilt.is_true_to(logs, earlier, observation), schedule.is_line_up(observation.stations)
+  require rebuilt.is_true_to(logs, earlier, observation), observation.is_well_formed()
   claim are_totals_of(after, earlier + [observation], logs)
 
-  session.pairs_have_every_second(rebuilt, logs, earlier, observation)
   prove every a: Text {
     every b: Text {
       is_row_of(after.row(a, b), a, b, earlier + [observation], logs)

@@ -8,13 +8,14 @@ pub spec fn Rebuilt.is_true_to(
   earlier: [Observation],
   observation: Observation,
 ) -> Bool {
-  @visits.size == observation.stations.size
-    and (every i, station in observation.stations {
-      is_visit_of(@visits[i], station, logs, earlier, observation)
+  @visits.size == observation.parts.size
+    and (every i, part in observation.parts {
+      is_visit_of(@visits[i], part, logs, earlier, observation)
     })
-    and has_each_pair_once(@pairs, observation.stations.size)
+    and has_each_pair_once(@pairs, observation.parts)
+    and @pairs.sum(pair => pair.overlap.tally.scheduled) == observation.pair_seconds()
     and every pair in @pairs {
-      pair.is_from(@visits, observation.span) and pair.usable_follows(logs, observation)
+      pair.is_from(@visits, observation.parts) and pair.usable_follows(logs, observation)
     }
 }
 
@@ -23,9 +24,10 @@ spec fn states_of(logs: Logs, station: Text) -> Timeline<State> {
 }
 
 spec fn attended_by(station: Text, observations: [Observation]) -> List<Assignment> {
-  observations
-    .filter(observation => observation.stations.has(station))
-    .map(observation => observation.assignment())
+  last = observations.last() else return []
+  before = attended_by(station, observations[..observations.size - 1])
+  own = last.part_of(station) else return before
+  before + [Assignment { name: last.name, source: last.source, span: own.span }]
 }
 
 spec fn follows(follower: Follower, station: Text, logs: Logs, done: [Observation]) -> Bool {
@@ -35,15 +37,15 @@ spec fn follows(follower: Follower, station: Text, logs: Logs, done: [Observatio
 
 spec fn is_visit_of(
   found: Visit,
-  station: Text,
+  part: Part,
   logs: Logs,
   earlier: [Observation],
   observation: Observation,
 ) -> Bool {
   due = Due {
-    states: states_of(logs, station),
-    earlier: attended_by(station, earlier),
-    assignment: observation.assignment(),
+    states: states_of(logs, part.station),
+    earlier: attended_by(part.station, earlier),
+    assignment: Assignment { name: observation.name, source: observation.source, span: part.span },
   }
 
   visit.is_faithful(found.causes, due.states, due.assignment) and due.is_explained_by(found.causes)
@@ -65,83 +67,51 @@ spec fn seconds_together(
 }
 
 pub spec fn usable_seconds(logs: Logs, a: Text, b: Text, observation: Observation) -> Int {
-  span = observation.span
+  span = observation.pair_span(a, b) else return 0
   seconds_together(states_of(logs, a), states_of(logs, b), observation.source, span.from, span.to)
 }
 
 spec fn Pair.usable_follows(self, logs: Logs, observation: Observation) -> Bool {
-  stations = observation.stations
-  @overlap.tally.usable == usable_seconds(logs, stations[@first], stations[@second], observation)
+  parts = observation.parts
+  @overlap.tally.usable
+    == usable_seconds(logs, parts[@first].station, parts[@second].station, observation)
 }
 
-spec fn Pair.is_from(self, visits: [Visit], span: Span) -> Bool {
-  @first < @second < visits.size
+spec fn Pair.is_from(self, visits: [Visit], parts: [Part]) -> Bool {
+  @first < @second < min(visits.size, parts.size)
+    and parts[@first].span.shared_with(parts[@second].span) is some(span)
     and @overlap.accounts_for(visits[@first].causes, visits[@second].causes, span)
 }
 
-// Whether `pairs` starts with (0, 1), and steps through every pair of `count` stations in order.
-spec fn has_each_pair_once(pairs: [Pair], count: Int) -> Bool {
-  leads_to(pairs, count, max(count - 1, 0), max(count, 1))
+// Whether `pairs` has every two parts that share a second, once and in order, and no others.
+spec fn has_each_pair_once(pairs: [Pair], parts: [Part]) -> Bool {
+  leads_to(pairs, parts, parts.size, parts.size + 1)
 }
 
 // Whether `pairs` holds all those that come before (first, second), in order.
-spec fn leads_to(pairs: [Pair], count: Int, first: Int, second: Int) -> Bool {
-  if pairs.size == 0 { return first == 0 and second == 1 }
-  pairs[0].first == 0
-    and pairs[0].second == 1
-    and (every i in 1..pairs.size {
-      pairs[i - 1].is_followed_by(count, pairs[i].first, pairs[i].second)
-    })
-    and pairs[pairs.size - 1].is_followed_by(count, first, second)
+spec fn leads_to(pairs: [Pair], parts: [Part], first: Int, second: Int) -> Bool {
+  (every i in 1..pairs.size { pairs[i - 1].comes_before(pairs[i].first, pairs[i].second) })
+    and (every pair in pairs { pair.comes_before(first, second) })
+    and every j in 0..parts.size {
+      every i in 0..j {
+        is_done = i < first or (i == first and j < second)
+        placed(pairs, i, j).size == Int(is_done and parts[i].span.seconds_shared(parts[j].span) > 0)
+      }
+    }
 }
 
-spec fn Pair.is_followed_by(self, count: Int, first: Int, second: Int) -> Bool {
-  if @second + 1 < count {
-    first == @first and second == @second + 1
-  } else {
-    first == @first + 1 and second == @first + 2
-  }
+spec fn Pair.comes_before(self, first: Int, second: Int) -> Bool {
+  @first < first or (@first == first and @second < second)
 }
 
 // Those of an observation's pairs that are of stations `a` and `b`.
 pub spec fn named(pairs: [Pair], observation: Observation, a: Text, b: Text) -> List<Pair> {
-  stations = observation.stations
-  pairs.filter(pair => stations.get(pair.first) == a and stations.get(pair.second) == b)
+  parts = observation.parts
+  pairs.filter(pair => parts.get(pair.first)?.station == a and parts.get(pair.second)?.station == b)
 }
 
 spec fn placed(pairs: [Pair], first: Int, second: Int) -> List<Pair> {
   pairs.filter(pair => pair.first == first and pair.second == second)
-}
-
-// Stepping through the pairs reaches each of those before (first, second) once.
-proof fn count_pairs(pairs: [Pair], count: Int, first: Int, second: Int) {
-  require leads_to(pairs, count, first, second)
-  require every pair in pairs { pair.first < pair.second < count }
-  claim 2 * pairs.size == first * (2 * count - first - 1) + 2 * (second - first - 1)
-  claim every j in 0..count {
-    every i in 0..j {
-      placed(pairs, i, j).size == Int(i < first or (i == first and j < second))
-    }
-  }
-
-  if pairs.last() is some(last) {
-    count_pairs(pairs[..pairs.size - 1], count, last.first, last.second)
-  }
-}
-
-pub proof fn pairs_have_every_second(
-  rebuilt: Rebuilt,
-  logs: Logs,
-  earlier: [Observation],
-  observation: Observation,
-) {
-  require rebuilt.is_true_to(logs, earlier, observation), schedule.is_line_up(observation.stations)
-  claim rebuilt.pairs.sum(pair => pair.overlap.tally.scheduled) == observation.pair_seconds()
-
-  count = observation.stations.size
-  count_pairs(rebuilt.pairs, count, count - 1, count)
-  prove rebuilt.pairs.sum(pair => pair.overlap.tally.scheduled)
-    == rebuilt.pairs.size * observation.span.size()
 }
 
 pub proof fn pair_has_its_seconds(
@@ -152,26 +122,31 @@ pub proof fn pair_has_its_seconds(
   a: Text,
   b: Text,
 ) {
-  require rebuilt.is_true_to(logs, earlier, observation), schedule.is_line_up(observation.stations)
+  require rebuilt.is_true_to(logs, earlier, observation), observation.is_well_formed()
 
   spec own = named(rebuilt.pairs, observation, a, b)
   claim own.sum(pair => pair.overlap.tally.scheduled)
-    == if observation.has_pair(a, b) { observation.span.size() } else { 0 }
-  claim own.sum(pair => pair.overlap.tally.usable)
-    == if observation.has_pair(a, b) { usable_seconds(logs, a, b, observation) } else { 0 }
+    == (observation.pair_span(a, b)?.size() else 0)
+  claim own.sum(pair => pair.overlap.tally.usable) == usable_seconds(logs, a, b, observation)
 
-  stations = observation.stations
-  count_pairs(rebuilt.pairs, stations.size, stations.size - 1, stations.size)
-  if a < b and stations.find(a) is some(i) and stations.find(b) is some(j) {
+  parts = observation.parts
+  if a < b
+      and parts.find_where(part => part.station == a) is some(i)
+      and parts.find_where(part => part.station == b) is some(j) {
     prove i < j
-    prove every k, name in stations { (name == a) == (k == i) and (name == b) == (k == j) }
+    prove every k, part in parts {
+      (part.station == a) == (k == i) and (part.station == b) == (k == j)
+    }
+
     filter_same(
       rebuilt.pairs,
-      pair => stations.get(pair.first) == a and stations.get(pair.second) == b,
+      pair => parts.get(pair.first)?.station == a and parts.get(pair.second)?.station == b,
       pair => pair.first == i and pair.second == j,
     )
-    prove own.size == 1
-    prove rebuilt.pairs.has(own[0]) and own[0].first == i and own[0].second == j
+    prove own.size == Int(observation.pair_span(a, b) is not none)
+    if own.size == 1 {
+      prove rebuilt.pairs.has(own[0]) and own[0].first == i and own[0].second == j
+    }
   } else {
     prove own.size == 0
   }

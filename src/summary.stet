@@ -2,7 +2,7 @@
 import unicode { Align }
 import ./overlap
 import ./report { pair_name }
-import ./schedule { Observation }
+import ./schedule { Observation, Part }
 import ./session { Pair, Rebuilt }
 import ./tally { Tally }
 import ./visit { CarryOver, Cause, Visit }
@@ -85,23 +85,29 @@ pub fn Summary.add(edit self, observation: Observation, rebuilt: Rebuilt) {
     @add_pair(observation, pair)
   }
 
-  for index, visit in rebuilt.visits { @add_visit(observation, observation.stations[index], visit) }
+  for index, visit in rebuilt.visits { @add_visit(observation, observation.parts[index], visit) }
 }
 
-fn Summary.add_visit(edit self, observation: Observation, station: Str, visit: Visit) {
-  tally = Tally.of(visit.causes, observation.span)
+fn Summary.add_visit(edit self, observation: Observation, part: Part, visit: Visit) {
+  tally = Tally.of(visit.causes, part.span)
   own = tally.lost_to(:late)
   carried = tally.lost_to(:carried_over)
   if own + carried == 0 { return }
   carry_over = if carried > 0 { visit.carry_over } else { none }
-  @delays.push(Delay { station, observation: observation.name, own, carried, carry_over })
+  @delays.push(Delay {
+    station: part.station,
+    observation: observation.name,
+    own,
+    carried,
+    carry_over,
+  })
 }
 
 fn Summary.add_pair(edit self, observation: Observation, pair: Pair) {
   claim @has_added(old self, observation, [pair])
 
-  first = observation.stations[pair.first]
-  second = observation.stations[pair.second]
+  first = observation.parts[pair.first].station
+  second = observation.parts[pair.second].station
   tally = pair.overlap.tally
   @total.add(tally)
   @by_pair.get_or_insert((first, second), Tally.new()).add(tally)
