@@ -1,5 +1,6 @@
 // Reads the schedule, a CSV file with a row for each observation.
 import csv
+import ./draft { Draft, DraftPart, Offsets }
 import ./input { Mistake, read_instant, read_name }
 import ./seconds { Second, Span }
 
@@ -61,7 +62,15 @@ pub type Schedule {
 
 pub spec fn Observation.is_well_formed(self) -> Bool {
   is_line_up(@parts)
-    and every part in @parts { @span.from <= part.span.from and part.span.to <= @span.to }
+    and has_pair(@parts)
+    and (every part in @parts { @span.from <= part.span.from and part.span.to <= @span.to })
+    and any part in @parts { part.span.to == @span.to }
+}
+
+spec fn has_pair(parts: [Part]) -> Bool {
+  any j in 0..parts.size {
+    any i in 0..j { parts[i].span.seconds_shared(parts[j].span) > 0 }
+  }
 }
 
 // Whether there are two or more stations, in order and with none twice.
@@ -130,7 +139,7 @@ fn read_rows(text: Str) -> List<Row> {
   var reader = csv.reader(text, ','), rows = List<Row>()
   headings = read_header(edit reader)
   while next_row(edit reader) {
-    rows.push(Row { line: reader.line, observation: read_row(headings, reader.row, reader.line) })
+    rows.push(Row.of(read_row(headings, reader.row, reader.line)))
   }
 
   rows
@@ -179,54 +188,117 @@ fn cell(headings: [Text], cells: [Text], column: Str) -> Str {
   cells[headings.find(column) else panic("the header was checked")].trim()
 }
 
-fn read_row(headings: [Text], cells: [Text], line: Size) -> Observation {
+fn read_row(headings: [Text], cells: [Text], line: Size) -> Draft {
   if cells.size != headings.size { fail csv.ParseError { line, kind: :wrong_cell_count } }
   check_quotes(cells, line)
   name = read_name(cell(headings, cells, "observation"), "observation", line)
   source = read_name(cell(headings, cells, "source"), "source", line)
-  span = read_span(cell(headings, cells, "start"), cell(headings, cells, "seconds"), line)
-  Observation {
-    name,
-    source,
-    span,
-    parts: read_parts(cell(headings, cells, "stations"), span, line),
-  }
+  start = read_start(cell(headings, cells, "start"), line)
+  parts = read_parts(cell(headings, cells, "seconds"), cell(headings, cells, "stations"), line)
+  Draft { line, name, source, start, parts }
 }
 
-fn read_span(start_text: Str, length_text: Str, line: Int) -> Span {
-  start = read_instant(start_text, line)
+fn read_start(text: Str, line: Int) -> Second {
+  start = read_instant(text, line)
   if not start.is_whole_second() {
     fail Mistake { line, message: "the start has to be a whole second" }
   }
 
-  length = length_text.to_int()
-    else fail Mistake { line, message: "'{length_text}' isn't a whole number of seconds" }
+  start.second
+}
+
+fn read_parts(seconds_text: Str, stations_text: Str, line: Int) -> List<DraftPart> {
+  given = seconds_text.words().map(word => read_offsets(word, line))
+  stations = stations_text.words().list()
+  if given.size != 1 and given.size != stations.size {
+    fail Mistake { line, message: "'seconds' needs one part, or one for each station" }
+  }
+
+  var parts = List<DraftPart>()
+  for index, station in stations {
+    offsets = if given.size == 1 { given[0] } else { given[index] }
+    parts.push(DraftPart { station: read_name(station, "station", line), offsets })
+  }
+
+  parts
+}
+
+fn read_offsets(text: Str, line: Int) -> Offsets {
+  if text.cut('-') is (first, some(second))
+      and (first.to_int(), second.to_int()) is (some(from), some(to)) {
+    return Offsets.of(from, to, line)
+  }
+
+  length = text.to_int()
+    else fail Mistake { line, message: "'{text}' isn't a whole number of seconds" }
   if length < 1 {
     fail Mistake { line, message: "an observation lasts at least a second" }
   }
 
-  to = end_of(start.second, length)
+  Offsets { from: 0, to: length }
+}
+
+fn Row.of(draft: Draft) -> Row {
+  // Each station keeps the part that it was given.
+  claim if succeeds { result.observation.is_drafted_as(draft) }
+
+  line = draft.line
+  parts = line_up(draft.parts.map(part => place(part, draft.start, line)), line)
+  check_has_pair(parts, line)
+  end = parts.map(part => part.span.to).max() else panic("there are two stations")
+  span = Span { from: draft.start, to: end }
+  Row { line, observation: Observation { name: draft.name, source: draft.source, span, parts } }
+}
+
+spec fn Observation.is_drafted_as(self, draft: Draft) -> Bool {
+  @name == draft.name
+    and @source == draft.source
+    and @span.from == draft.start
+    and @parts.size == draft.parts.size
+    and every given in draft.parts {
+      any part in @parts {
+        part.station == given.station
+          and part.span.from == draft.start + given.offsets.from
+          and part.span.to == draft.start + given.offsets.to
+      }
+    }
+}
+
+fn place(part: DraftPart, start: Second, line: Int) -> Part {
+  to = end_of(start, part.offsets.to)
     else fail Mistake { line, message: "the observation ends after the year 9999" }
-  Span { from: start.second, to }
+  Part { station: part.station, span: Span { from: start + part.offsets.from, to } }
 }
 
 fn end_of(start: Second, length: Int) -> Second? { Second.of(try length.checked_add(start)) }
 
-fn read_parts(text: Str, span: Span, line: Int) -> List<Part> {
-  claim if succeeds { is_line_up(result) }
+fn line_up(take parts: List<Part>, line: Int) -> List<Part> {
+  claim if succeeds { is_line_up(result) and is_permutation(result, old parts) }
 
-  stations = text.words().map(word => read_name(word, "station", line)).sorted()
-  if stations.size < 2 {
+  if parts.size < 2 {
     fail Mistake { line, message: "an observation needs two stations" }
   }
 
-  for i in 1..stations.size {
-    if stations[i - 1] == stations[i] {
-      fail Mistake { line, message: "{stations[i]} is listed twice" }
+  parts.sort_by(part => part.station[..])
+  for i in 1..parts.size {
+    if parts[i - 1].station == parts[i].station {
+      fail Mistake { line, message: "{parts[i].station} is listed twice" }
     }
   }
 
-  stations.map(station => Part { station, span })
+  parts
+}
+
+fn check_has_pair(parts: [Part], line: Int) {
+  claim succeeds == has_pair(parts)
+
+  for j in 0..parts.size {
+    for i in 0..j {
+      if parts[i].span.shared_with(parts[j].span) is not none { return }
+    }
+  }
+
+  fail Mistake { line, message: "no two of the observation's stations share a second" }
 }
 
 fn check_names(rows: [Row]) {
@@ -251,9 +323,15 @@ fn check_size(rows: [Row]) {
 }
 
 fn add_pair_seconds(total: Int, observation: Observation) -> Int? {
-  count = observation.parts.size
-  pairs = (try count.checked_mul(count - 1)) / 2
-  total.checked_add(try pairs.checked_mul(observation.span.size()))
+  var sum = total
+  for index, part in observation.parts {
+    for earlier in observation.parts[..index] {
+      both = part.span.shared_with(earlier.span) else continue
+      sum = try sum.checked_add(both.size())
+    }
+  }
+
+  sum
 }
 
 spec fn has_no_clash(rows: [Row], count: Int) -> Bool {

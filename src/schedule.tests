@@ -157,3 +157,59 @@ test "a partly filled row is refused, even if only an ignored cell is filled" {
   expect mistake_in(",,x") == "2: {csv.ErrorKind.wrong_cell_count.message()}"
   expect mistake_in_file("{header.trim()},note\n,,,,,windy") == "2: the observation has no name"
 }
+
+fn observation_with(seconds: Str) -> Observation {
+  read(header + "a,X,1970-01-01T00:01:40Z,{seconds},Yg Ht Ho").observations[0]
+}
+
+test "parts are given in the row's order of stations, and the latest ends the observation" {
+  observation = observation_with("10-60  70 0-40")
+  expect observation.span == Span { from: 100, to: 170 }
+  expect observation.parts
+    == [part_at("Ho", 100, 140), part_at("Ht", 100, 170), part_at("Yg", 110, 160)]
+}
+
+test "one part is for all stations, and a length is a part from 0" {
+  expect observation_with("5-25") == observation_with("5-25 5-25 5-25")
+  expect observation_with("5-25").span == Span { from: 100, to: 125 }
+  expect observation_with(each("40", "+40", "040")) == observation_with("0-40")
+}
+
+fn mistake_in_seconds(seconds: Str) -> Text {
+  mistake_in("a,X,2027-01-05T17:00:00Z,{seconds},Yg Ht Ho")
+}
+
+test "a wrong part, or a wrong count of them, is refused" {
+  expect mistake_in_seconds(each("", "60 60", "60 60 60 60"))
+    == "2: 'seconds' needs one part, or one for each station"
+  for part in ["10-10", "60-10", "0-0", "0--5"] {
+    expect mistake_in_seconds("60 {part} 60") == "2: a part has to end after it starts"
+  }
+
+  for part in ["-5-60", "10-", "-", "1-2-3", "0.5-60", "0-9223372036854775808"] {
+    expect mistake_in_seconds(part) == "2: '{part}' isn't a whole number of seconds"
+  }
+
+  expect mistake_in_seconds("-60") == "2: an observation lasts at least a second"
+  expect mistake_in_seconds("60 60 9223372036854775806-9223372036854775807")
+    == "2: the observation ends after the year 9999"
+}
+
+test "an observation needs one pair, and no more" {
+  expect mistake_in_seconds("10 10-20 30-40")
+    == "2: no two of the observation's stations share a second"
+  expect mistake_in_seconds(each("11 10-20 30-40", "10 10-31 30-40", "10 20-30 9-11")) == "none"
+}
+
+test "a station is booked from the observation's start to the end of its own part" {
+  first = "a,X,2027-01-05T17:00:00Z,20-40 150 150,Ht Ho Yg\n"
+  expect mistake_in(first + "b,Y,2027-01-05T17:00:40Z,60,Ht Wz") == "none"
+  expect mistake_in(first + "b,Y,2027-01-05T17:00:39Z,20-60,Ht Wz") == "3: Ht is still in a then"
+  expect mistake_in(first + "b,Y,2027-01-05T17:00:05Z,5,Ht Wz") == "3: Ht is still in a then"
+  expect mistake_in(first + "b,Y,2027-01-05T17:00:40Z,60,Ht Yg") == "3: Yg is still in a then"
+}
+
+test "only the seconds that pairs share have to fit in the totals" {
+  stations = List.filled_by(9000, i => "s{i}").join(" ")
+  expect mistake_in("a,X,0001-01-01T00:00:00Z,300000000000{" 1".repeat(8999)},{stations}") == "none"
+}
