@@ -10,6 +10,7 @@ pub fn describe(observation: Observation, rebuilt: Rebuilt) -> Text {
   span = observation.span
   var text = "Observation {observation.name}: {observation.source} at {timestamp(span.from)}"
     + " for {span.size()} s\n"
+  if observation.parts.any(part => part.span != span) { text.add(parts_line(observation)) }
   width = "{span.size()}".size
   for pair in rebuilt.pairs {
     first = observation.parts[pair.first].station
@@ -25,6 +26,13 @@ pub fn describe(observation: Observation, rebuilt: Rebuilt) -> Text {
   }
 
   text + "\n"
+}
+
+fn parts_line(observation: Observation) -> Text {
+  start = observation.span.from
+  parts =
+    observation.parts.map(part => "{part.station} {part.span.from - start}-{part.span.to - start}")
+  "  Parts: {parts.join(", ")}\n"
 }
 
 fn outcome(stretch: Stretch, first: Str, second: Str) -> Text {
