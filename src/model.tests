@@ -2,7 +2,24 @@
 // the program's. Its times are ticks of half a second.
 
 pub data Line { tick: Int, verb: Text, word: Text }
-pub data Scan { name: Text, source: Text, from: Int, to: Int, stations: List<Text> }
+
+// `parts` has each station's two numbers, which count from the scan's start.
+pub data Scan {
+  name: Text,
+  source: Text,
+  from: Int,
+  to: Int,
+  stations: List<Text>,
+  parts: Map<Text, (Int, Int)>,
+}
+
+// A station's scans, each cut down to its own part.
+pub fn own_scans(scans: [Scan], station: Str) -> List<Scan> {
+  scans.filter(scan => scan.stations.has(station)).map(scan => {
+    (joins, leaves) = scan.parts[station]
+    Scan { ..scan, from: scan.from + joins, to: scan.from + leaves, parts: Map() }
+  })
+}
 
 // `target` is the last of the second's `targets`, or is empty if the dish was idle for any of it.
 data Look {
@@ -45,7 +62,7 @@ fn look(log: [Line], second: Int) -> Look {
 pub type Dish { looks: List<Look>, scans: List<Scan> }
 
 pub fn Dish.new(log: [Line], scans: [Scan], station: Str) -> Dish {
-  own = scans.filter(each => each.stations.has(station))
+  own = own_scans(scans, station)
   end = max(own.last()?.to else 0, (log.last()?.tick else 0) / 2) + 1
   Dish { looks: List.filled_by(end, second => look(log, second)), scans: own }
 }
@@ -167,10 +184,12 @@ pub fn Dish.late_arrivals(self) -> List<Text> {
   lines
 }
 
-// Returns the cause of a station's loss in each second of a scan, or "" if it had none.
-pub fn Dish.causes(self, scan: Scan) -> List<Text> {
-  n = @scans.find(scan) else panic("the station is in that scan")
-  seconds(scan.from, scan.to).map(second => copy @cause(n, second))
+// Returns the cause of a station's loss in each second of its part of a scan, or "" if it had none.
+pub fn Dish.causes(self, scan: Scan) -> List<Text> { @causes_by_second(scan).values() }
+
+pub fn Dish.causes_by_second(self, scan: Scan) -> Map<Int, Text> {
+  n = @scans.find_where(own => own.name == scan.name) else panic("the station is in that scan")
+  Map.of(seconds(@scans[n].from, @scans[n].to), second => (second, copy @cause(n, second)))
 }
 
 fn Dish.cause(self, n: Int, second: Int) -> Str {

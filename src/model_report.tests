@@ -26,9 +26,9 @@ fn count_second(a: Str, at_a: Text, b: Str, at_b: Text) -> Count {
   Count { pair: "{a}/{b}", cause, blame, words: if cause == "" { "usable" } else { words } }
 }
 
-fn describe_pair(scan: Scan, counts: [Count]) -> Text {
+fn describe_pair(start: Int, counts: [Count]) -> Text {
   lost = counts.count(each => each.cause != "")
-  var text = "{counts[0].pair}: {counts.size - lost} s usable, {lost} s lost\n", at = scan.from
+  var text = "{counts[0].pair}: {counts.size - lost} s usable, {lost} s lost\n", at = start
   if lost == 0 { return text }
   for run in counts.chunks_by(each => each.words) {
     text.add("{clock(at)}-{clock(at + run.size)} {run.size} s {run[0].words}\n")
@@ -47,12 +47,18 @@ pub fn expected(scans: [Scan], logs: Map<Text, List<Line>>) -> Text {
     details.add(
       "Observation {scan.name}: {scan.source} at 2027-01-05T{clock(scan.from)}Z for {size} s\n"
     )
-    causes = scan.stations.map(station => dishes[station].causes(scan))
+    causes = scan.stations.map(station => dishes[station].causes_by_second(scan))
+    if causes.any(own => own.size < size) {
+      parts = scan.stations.map(name => "{name} {scan.parts[name].0}-{scan.parts[name].1}")
+      details.add("Parts: {parts.join(", ")}\n")
+    }
+
     for i, a in scan.stations {
       for j, b in scan.stations {
-        if j <= i { continue }
-        seconds = List.filled_by(size, k => count_second(a, causes[i][k], b, causes[j][k]))
-        details.add(describe_pair(scan, seconds))
+        both = causes[i].keys().filter(second => causes[j].has(second))
+        if j <= i or both.is_empty() { continue }
+        seconds = both.map(second => count_second(a, causes[i][second], b, causes[j][second]))
+        details.add(describe_pair(both[0], seconds))
         outcomes.push(outcome(scan, seconds))
         counts.append(seconds)
       }

@@ -42,6 +42,18 @@ test "the made-up sessions have six stations, missing logs and observations at o
   expect made.any(one => one.scans is [a, b, ..] and a.from < b.from < a.to)
 }
 
+test "they have a station with no partner, and one that moves on while the others carry on" {
+  made = List.filled_by(200, seed => sessions.make(u64(seed)))
+  expect made.flat_map(one => one.scans).any(scan => {
+    parts = scan.parts.values()
+    parts.any(own => parts.count(other => other.0 < own.1 and own.0 < other.1) == 1)
+  })
+
+  expect made.any(one => {
+    one.scans is [a, b, ..] and b.from < a.to and a.stations.any(name => b.stations.has(name))
+  })
+}
+
 test "a pair has the seconds that its parts share, and parts that only touch aren't a pair" {
   parts: List<Part> = [part_at("Ho", 0, 30), part_at("Ht", 10, 60), part_at("Yg", 30, 70)]
   states = log_of("Ht", "0 record on; 0 track A; 55 idle; 99 note").states

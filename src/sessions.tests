@@ -32,18 +32,21 @@ pub fn make(seed: u64) -> MadeUp {
 // wait for about as long as a delay can last.
 fn make_rows(edit rng: Rng) -> List<Scan> {
   var network = copy stations[..2 + rng.below(stations.size - 1)], rows = List<Scan>()
+  has_parts = rng.below(2) == 0
   for index in 0..1 + rng.below(7) {
     rng.shuffle(edit network)
     present = network[..if rng.below(3) == 0 { 2 } else { 2 + rng.below(network.size - 1) }]
-    booked = rows.filter(row => present.any(name => row.stations.has(name)))
+    booked = present.flat_map(name => model.own_scans(rows, name))
     gap = rng.below(4) + if rng.below(40) == 0 { 599 } else { 0 }
     from = (booked.map(row => row.to).max() else 4) + gap
+    parts = make_parts(edit rng, present, has_parts)
     rows.push(Scan {
       name: "n{index}",
       source: sources[rng.below(3)],
       from,
-      to: from + 1 + rng.below(6),
+      to: from + (parts.map((_, part) => part.1).max() else panic("a scan has stations")),
       stations: present,
+      parts,
     })
   }
 
@@ -51,10 +54,26 @@ fn make_rows(edit rng: Rng) -> List<Scan> {
   rows
 }
 
+// Unless they're `uneven`, the parts are all the whole scan. Some two always share a second.
+fn make_parts(edit rng: Rng, present: [Text], uneven: Bool) -> Map<Text, (Int, Int)> {
+  loop {
+    var parts = Map<Text, (Int, Int)>()
+    length = 1 + rng.below(6)
+    for name in present {
+      joins = rng.below(2) * rng.below(7)
+      parts[name] = if uneven { (joins, joins + 1 + rng.below(6)) } else { (0, length) }
+    }
+
+    for second in 0..12 {
+      if parts.count((_, part) => part.0 <= second < part.1) >= 2 { return parts }
+    }
+  }
+}
+
 fn make_log(edit rng: Rng, scans: [Scan], station: Str) -> List<Line> {
   var lines: List<Line> = [Line { tick: rng.below(10), verb: "record", word: "on" }], tick = 0
   halts_to_turn = rng.below(4) == 0
-  for scan in scans.filter(scan => scan.stations.has(station)) {
+  for scan in model.own_scans(scans, station) {
     if rng.below(8) == 0 { continue }
     if halts_to_turn {
       lines.push(Line { tick, verb: "idle", word: "" })
@@ -114,10 +133,19 @@ pub fn schedule_file(scans: [Scan]) -> Text {
   var text = "observation,source,start,seconds,stations\n"
   for scan in scans {
     start = "2027-01-05T{clock(scan.from)}Z"
-    text.add("{scan.name},{scan.source},{start},{scan.to - scan.from},{scan.stations.join(" ")}\n")
+    text.add("{scan.name},{scan.source},{start},{seconds_cell(scan)},{scan.stations.join(" ")}\n")
   }
 
   text
+}
+
+fn seconds_cell(scan: Scan) -> Text {
+  words = scan.stations.map(name => {
+    (joins, leaves) = scan.parts[name]
+    if joins == 0 { "{leaves}" } else { "{joins}-{leaves}" }
+  })
+
+  if words.all(word => word == words[0]) { words[0] } else { words.join(" ") }
 }
 
 pub fn log_file(station: Str, log: [Line]) -> Text {
