@@ -12,6 +12,18 @@ pub fn decode(bytes: [u8]) -> Text {
   fail Mistake { line: index + 1, message: "the line isn't UTF-8" }
 }
 
+// Otherwise what follows such a break would pass for part of a note or a comment.
+pub fn check_no_breaks(text: Str, line: Int) {
+  if text.chars.any(is_line_break) {
+    fail Mistake { line, message: "the line has a break in it that isn't LF or CR LF" }
+  }
+}
+
+// The characters besides LF at which an editor or a terminal may start a new line.
+fn is_line_break(char: Char) -> Bool {
+  char is '\r' | '\u{b}' | '\u{c}' | '\u{85}' | '\u{2028}' | '\u{2029}'
+}
+
 // The name of a station, a source, an observation or a fault. It's one word, and safe to print.
 pub fn read_name(text: Str, kind: Str, line: Int) -> Text {
   if text.is_empty() { fail Mistake { line, message: "the {kind} has no name" } }

@@ -41,12 +41,7 @@ pub fn read(text: Str) -> StationLog {
 
     line = index + 1
     content = whole_line.trim()
-
-    // Otherwise an entry that follows such a break would pass for part of a note or a comment.
-    if content.chars.any(is_line_break) {
-      fail Mistake { line, message: "the line has a break in it that isn't LF or CR LF" }
-    }
-
+    input.check_no_breaks(content, line)
     if content.is_empty() or content.starts_with("#") { continue }
     if station is none {
       station = read_station(whole_line, line)
@@ -69,11 +64,6 @@ pub fn read(text: Str) -> StationLog {
 }
 
 const no_station = "a log has to begin with a line like 'station Ht'"
-
-// The characters besides LF at which an editor or a terminal may start a new line.
-fn is_line_break(char: Char) -> Bool {
-  char is '\r' | '\u{b}' | '\u{c}' | '\u{85}' | '\u{2028}' | '\u{2029}'
-}
 
 fn read_station(text: Str, line: Int) -> Text {
   ["station", name] = text.words().list() else fail Mistake { line, message: no_station }
