@@ -12,7 +12,7 @@ import ./station_log
 
 // Finds when each pair of dishes was really recording the same source, and why the rest was lost.
 data Options {
-  schedule: cli.File,  // a CSV file with the columns observation, source, start, seconds, stations
+  schedule: cli.File,  // VEX, or CSV with the columns observation, source, start, seconds, stations
   logs: LogFiles,      // one log for each station
   summary: Bool,       // print only the totals, and not each observation
 }

@@ -1,8 +1,10 @@
-// Reads the schedule, a CSV file with a row for each observation.
+// Reads the schedule, which is CSV with a row for each observation, or VEX, and checks it.
 import csv
 import ./draft { Draft, DraftPart, Offsets }
 import ./input { Mistake, read_instant, read_name }
 import ./seconds { Second, Span }
+import ./vex
+import ./vex_block
 
 // The seconds of an observation that one station is scheduled for.
 pub data Part { station: Text, span: Span } where span.from < span.to
@@ -91,12 +93,14 @@ pub spec fn clash(a: Observation, b: Observation) -> Bool {
   }
 }
 
+// A row of a CSV file, or a scan of a VEX one.
 type Row { line: Int, observation: Observation }
   claim @observation.is_well_formed()
 
 const columns = ["observation", "source", "start", "seconds", "stations"]
 
 pub fn read(text: Str) -> Schedule {
+  if vex_block.is_vex(text) { return arrange(read_scans(text)) }
   rows = read_rows(text) catch csv.ParseError(e) {
     fail Mistake { line: e.line, message: "{e.kind.message()}" }
   }
@@ -132,6 +136,12 @@ fn stations_in(rows: [Row]) -> List<Text> {
   }
 
   stations.keys().sorted()
+}
+
+fn read_scans(text: Str) -> List<Row> {
+  var rows = List<Row>()
+  vex.each_scan(text, scan => rows.push(Row.of(scan)))
+  rows
 }
 
 fn read_rows(text: Str) -> List<Row> {
