@@ -7,6 +7,7 @@ import ./seconds { timestamp }
 import ./sessions
 
 const example_schedule: [u8] = embed "../example/schedule.csv"
+const example_vex: [u8] = embed "../example/schedule.vex"
 const ht_log: [u8] = embed "../example/ht.log"
 const ho_log: [u8] = embed "../example/ho.log"
 const yg_log: [u8] = embed "../example/yg.log"
@@ -120,6 +121,7 @@ fn rebuild_all(schedule_file: [u8], log_file: [u8]) {
 test "damaged input doesn't crash or hang the program" (position: u16, new_byte: u8?) {
   tasks.isolated(limits: tasks.Limits { cpu: :total(1s), memory: 1 << 28 }, () => {
     rebuild_all(damaged(example_schedule, position, new_byte), ht_log)
+    rebuild_all(damaged(example_vex, position, new_byte), ht_log)
     rebuild_all(example_schedule, damaged(ho_log, position, new_byte))
   })
 }
@@ -138,6 +140,9 @@ fn compare_with_model(seed: u64) {
     outcome = run_command("plan {logs.keys().reversed().join(" ")}")
     expect (outcome.exit_code, outcome.stderr) == (0, warnings.join(""))
     expect single_spaced(outcome.stdout) == model_report.expected(scans, logs)
+
+    write_file("plan", sessions.vex_file(rows, seed))
+    expect run_command("plan {logs.keys().join(" ")}") == outcome
   })
 }
 
@@ -845,4 +850,139 @@ test "an observation with no pair is refused" with scenarios {
     """
   outcome = run_on("s.csv", plan, [("Ht", on_a), ("Yg", on_a)])
   expect outcome == refused("s.csv:3: no two of the observation's stations share a second")
+}
+
+test "a VEX schedule gives the same report, whatever its file's name" with scenarios {
+  plan = """
+    VEX_rev = 1.5;
+    * Only the $SCHED; block matters.
+    $EXPER;
+      def R1999; exper_description = "a short test; two scans"; enddef;
+    $SCHED;
+      scan 005-1700;
+        start = 2027y005d17h00m00s;
+        mode = GEOSX.SX;
+        source = 0537-441;
+        station = Yg :   10 sec :    60 sec :     0 ft : 1A : &n : 1; * slow; slew = 70 sec
+        station = Ht :    0 sec :    60 sec :     0 ft : 1A :    : 1;
+    *   station = Wz :    0 sec :    60 sec :     0 ft : 1A : &n : 1;
+        station = Ho :    0 sec :
+                         40 sec :     0 ft : 1A :    : 1;
+      endscan;
+      scan 005-1702; station=Ht:0 sec:30 sec; station=Yg:0 sec:30 sec;
+        source=OJ287; start=2027y005d17h02m00s; endscan;
+    $SCHEDULING_PARAMS;
+      def SKED_PARAMS;
+      start_literal(sked);
+    $PARAM
+    DESCRIPTION a scan of 12" dishes
+      end_literal(sked);
+      enddef;
+    """
+  expect_report_of_parts("r1999.txt", plan)
+}
+
+test "the 600 s gap lies between a station's own parts" with scenarios {
+  plan = """
+    VEX_rev = 1.5;
+    $SCHED;
+    scan 001;
+      start = 2027y005d17h00m00s; mode = SX; source = A;
+      station = Ht : 0 sec : 60 sec : 0 ft : 1A : &n : 1;
+      station = Yg : 0 sec : 59 sec : 0 ft : 1A : &n : 1;
+    endscan;
+    scan 002;
+      start = 2027y005d17h10m50s; mode = SX; source = B;
+      station = Ht : 10 sec : 70 sec : 0 ft : 1A : &n : 1;
+      station = Yg : 10 sec : 70 sec : 0 ft : 1A : &n : 1;
+    endscan;
+    """
+  ht = """
+    2027-01-05T16:59:50Z turn A
+    2027-01-05T17:00:00Z record on
+    2027-01-05T17:00:10Z track A
+    2027-01-05T17:10:40Z turn B
+    2027-01-05T17:11:06Z track B
+    2027-01-05T17:12:00Z record off
+    """
+  yg = """
+    2027-01-05T16:59:50Z turn A
+    2027-01-05T17:00:00Z record on
+    2027-01-05T17:00:10Z track A
+    2027-01-05T17:10:40Z turn B
+    2027-01-05T17:11:06Z track B
+    2027-01-05T17:12:00Z record off
+    """
+  outcome = run_on("s.vex", plan, [("Ht", ht), ("Yg", yg)], "--summary")
+  report = """
+    Seconds that stations lost by arriving late
+      station  observation  late  carried over  from  began at
+      Ht       001            10             0
+      Ht       002             0             6  001   001
+      Yg       001            10             0
+      Yg       002             6             0
+
+    Seconds by pair
+      pair   scheduled  usable  share  lost  carried over  late
+      Ht/Yg        119     103  86.5%    16             6    10
+
+    Seconds that pairs lost, by station
+      station         lost  carried over  late
+      both of a pair    16             6    10
+
+    Losses by cause
+      cause         seconds  pairs lost  pairs cut short
+      carried over        6           0                1
+      late               10           0                1
+
+    Pairs: 2 scheduled, 0 complete, 2 cut short, 0 lost
+    Seconds: 119 scheduled, 103 usable (86.5%), 16 lost
+
+    """
+  expect outcome == CommandResult { stdout: report }
+}
+
+test "a missing ; doesn't hide a station" with scenarios {
+  plan = """
+    VEX_rev = 1.5;
+    $SCHED;
+    scan 001;
+      start = 2027y005d17h00m00s; mode = SX; source = A;
+      station = Ht : 0 sec : 60 sec : 0 ft : 1A : &n : 1;
+      station = Yg : 0 sec : 60 sec : 0 ft : 1A : &n : 1
+      station = Ho : 0 sec : 60 sec : 0 ft : 1A : &n : 1;
+    endscan;
+    """
+  outcome = run_on("s.vex", plan, [("Ht", on_a), ("Yg", on_a)])
+  expect outcome == refused("s.vex:6: the statement has a second '=', so a ';' may be missing")
+}
+
+test "a station is booked from a scan's start, even if its part starts later" with scenarios {
+  plan = """
+    VEX_rev = 1.5;
+    $SCHED;
+    scan 001;
+      start = 2027y005d17h00m00s; mode = SX; source = A;
+      station = Ht : 0 sec : 40 sec : 0 ft : 1A : &n : 1;
+      station = Yg : 0 sec : 30 sec : 0 ft : 1A : &n : 1;
+    endscan;
+    scan 002;
+      start = 2027y005d17h00m39s; mode = SX; source = A;
+      station = Ht : 20 sec : 60 sec : 0 ft : 1A : &n : 1;
+      station = Yg : 0 sec : 60 sec : 0 ft : 1A : &n : 1;
+    endscan;
+    """
+  outcome = run_on("s.vex", plan, [("Ht", on_a), ("Yg", on_a)])
+  expect outcome == refused("s.vex:8: Ht is still in 001 then")
+}
+
+test "the example's VEX says what its CSV does, and is refused without any one of its ;" {
+  text = example_vex.utf8_lossy()
+  expect schedule.read(text).observations
+    == schedule.read(example_schedule.utf8_lossy()).observations
+  for at in text.find_or_end('$')..text.size {
+    if text[at] == ';' {
+      expect schedule.read(text[..at] + text[at + 1..]) fails Mistake { .. }
+    }
+  }
 }

@@ -4,6 +4,7 @@ import ./model { Line, Scan }
 
 const stations: List<Text> = ["Ho", "Ht", "Kk", "Ny", "Wz", "Yg"]
 const sources: List<Text> = ["A", "B", "C"]
+const spacings: List<Text> = [" ", "\t", "\n", "\r\n\r\n", "* source = X; endscan;\n"]
 
 pub data MadeUp {
   rows: List<Scan>,             // They're shuffled, and so are their stations.
@@ -146,6 +147,29 @@ fn seconds_cell(scan: Scan) -> Text {
   })
 
   if words.all(word => word == words[0]) { words[0] } else { words.join(" ") }
+}
+
+// The same schedule as VEX, with each scan's statements shuffled and laid out at random.
+pub fn vex_file(scans: [Scan], seed: u64) -> Text {
+  var rng = random.new(seed), text = "VEX_rev = 1.5;\n$SCHED;"
+  for scan in scans {
+    time = clock(scan.from)
+    var statements: List<Text> = [
+      "start = 2027y005d{time[..2]}h{time[3..5]}m{time[6..]}s",
+      "source={scan.source}",
+      "mode = SX",
+    ]
+    for name, (joins, leaves) in scan.parts {
+      statements.push("station = {name} : {joins} sec:{leaves} sec" + " : 1".repeat(rng.below(3)))
+    }
+
+    rng.shuffle(edit statements)
+    for word in "scan {scan.name}; {statements.join(" ; ")};endscan;".words() {
+      text.add(word + spacings[rng.below(spacings.size)])
+    }
+  }
+
+  text
 }
 
 pub fn log_file(station: Str, log: [Line]) -> Text {
