@@ -34,14 +34,18 @@ pub spec fn Observation.pair_span(self, a: Text, b: Text) -> Span? {
 }
 
 // The seconds that are scheduled for all of its pairs together.
-pub spec fn Observation.pair_seconds(self) -> Int {
-  range_list(0, @parts.size).sum(first => seconds_with_later(@parts, first))
+pub spec fn Observation.pair_seconds(self) -> Int { seconds_of_first(@parts, @parts.size) }
+
+// The seconds that each of the first `count` parts shares with each part after it, added up.
+pub spec fn seconds_of_first(parts: [Part], count: Int) -> Int {
+  decreases count
+
+  last = parts.get(count - 1) else return 0
+  seconds_of_first(parts, count - 1) + last.seconds_with(parts[count..])
 }
 
-// The seconds that one part shares with each of those after it, added up.
-pub spec fn seconds_with_later(parts: [Part], first: Int) -> Int {
-  own = parts.get(first) else return 0
-  parts[first + 1..].sum(later => own.span.seconds_shared(later.span))
+pub spec fn Part.seconds_with(self, others: [Part]) -> Int {
+  others.sum(other => @span.seconds_shared(other.span))
 }
 
 pub type Schedule {
@@ -131,7 +135,11 @@ fn stations_in(rows: [Row]) -> List<Text> {
   }
 
   var stations = Set<Text>()
-  for row in rows {
+  for index, row in rows {
+    invariant every done in rows[..index] {
+      every each in done.observation.parts { stations.has(each.station) }
+    }
+
     for part in row.observation.parts { stations.add(part.station) }
   }
 

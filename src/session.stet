@@ -69,11 +69,16 @@ pub fn Session.rebuild(edit self, observation: Observation) -> Rebuilt {
       is_visit_of(visits[i], observation.parts[i], @logs, @done, observation)
     }
 
+    proof is_free(part, @done, observation)
     edit follower = @followers.get(part.station) else panic("every scheduled station is followed")
     visits.push(follower.attend(observation.assignment(part)))
   }
 
   pairs = pairs_of(visits, observation.parts)
+  prove every pair in pairs { pair.usable_follows(@logs, observation) } by {
+    usable_is_observed(pair, visits, @logs, @done, observation)
+  }
+
   @done = proof_only(@done + [observation])
   Rebuilt { visits, pairs }
 }
@@ -82,14 +87,19 @@ fn pairs_of(visits: [Visit], parts: [Part]) -> List<Pair> {
   require visits.size == parts.size
   claim has_each_pair_once(result, parts)
   claim every pair in result { pair.is_from(visits, parts) }
+  claim scheduled_in(result) == schedule.seconds_of_first(parts, parts.size)
 
   var pairs = List<Pair>()
   for first in 0..parts.size {
     invariant leads_to(pairs, parts, first, first + 1)
+    invariant scheduled_in(pairs) == schedule.seconds_of_first(parts, first)
     invariant every pair in pairs { pair.is_from(visits, parts) }
 
     for second in first + 1..parts.size {
       invariant leads_to(pairs, parts, first, second)
+      invariant scheduled_in(pairs)
+        == schedule.seconds_of_first(parts, first)
+          + parts[first].seconds_with(parts[first + 1..second])
 
       span = parts[first].span.shared_with(parts[second].span) else continue
       found = overlap.find(visits[first].causes, visits[second].causes, span)

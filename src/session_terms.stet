@@ -1,4 +1,4 @@
-// The terms that session.stet's claims use, and a lemma about them. None of this is built.
+// The terms that session.stet's claims use, and lemmas about them. None of this is built.
 part of session
 
 // Whether this is what the logs say of an observation that came after the `earlier` ones.
@@ -13,11 +13,13 @@ pub spec fn Rebuilt.is_true_to(
       is_visit_of(@visits[i], part, logs, earlier, observation)
     })
     and has_each_pair_once(@pairs, observation.parts)
-    and @pairs.sum(pair => pair.overlap.tally.scheduled) == observation.pair_seconds()
+    and scheduled_in(@pairs) == observation.pair_seconds()
     and every pair in @pairs {
       pair.is_from(@visits, observation.parts) and pair.usable_follows(logs, observation)
     }
 }
+
+spec fn scheduled_in(pairs: [Pair]) -> Int { pairs.sum(pair => pair.overlap.tally.scheduled) }
 
 spec fn states_of(logs: Logs, station: Text) -> Timeline<State> {
   logs.get(station) else Timeline.new(dish.unlogged)
@@ -112,6 +114,76 @@ pub spec fn named(pairs: [Pair], observation: Observation, a: Text, b: Text) -> 
 
 spec fn placed(pairs: [Pair], first: Int, second: Int) -> List<Pair> {
   pairs.filter(pair => pair.first == first and pair.second == second)
+}
+
+// Since bookings don't clash, a station's part starts after its previous one has ended.
+proof fn is_free(part: Part, earlier: [Observation], observation: Observation) {
+  require observation.parts.has(part), observation.span.from <= part.span.from
+  require every other in earlier {
+    other.span.from <= observation.span.from and not schedule.clash(other, observation)
+  }
+
+  claim if attended_by(part.station, earlier).last() is some(last) {
+    last.span.to <= part.span.from
+  }
+
+  if earlier.size > 0 { is_free(part, earlier[..earlier.size - 1], observation) }
+}
+
+proof fn usable_is_observed(
+  pair: Pair,
+  visits: [Visit],
+  logs: Logs,
+  earlier: [Observation],
+  observation: Observation,
+) {
+  require schedule.is_line_up(observation.parts), pair.is_from(visits, observation.parts)
+  require is_visit_of(visits[pair.first], observation.parts[pair.first], logs, earlier, observation)
+  require is_visit_of(
+    visits[pair.second],
+    observation.parts[pair.second],
+    logs,
+    earlier,
+    observation,
+  )
+  claim pair.usable_follows(logs, observation)
+
+  a = observation.parts[pair.first]
+  b = observation.parts[pair.second]
+  prove observation.part_of(a.station) == a and observation.part_of(b.station) == b
+  prove observation.pair_span(a.station, b.station) == a.span.shared_with(b.span)
+  if a.span.shared_with(b.span) is some(span) {
+    count_together(
+      visits[pair.first].causes,
+      visits[pair.second].causes,
+      states_of(logs, a.station),
+      states_of(logs, b.station),
+      observation.source,
+      span.from,
+      span.to,
+    )
+  }
+}
+
+proof fn count_together(
+  first: Timeline<Cause?>,
+  second: Timeline<Cause?>,
+  a: Timeline<State>,
+  b: Timeline<State>,
+  source: Text,
+  from: Second,
+  to: Second,
+) {
+  require every at in from..to {
+    (first.at(at) is none) == a.at(at).is_observing(source)
+      and (second.at(at) is none) == b.at(at).is_observing(source)
+  }
+
+  decreases to - from
+  claim overlap.seconds_with(none, first, second, from, to)
+    == seconds_together(a, b, source, from, to)
+
+  if from < to { count_together(first, second, a, b, source, from, to - 1) }
 }
 
 pub proof fn pair_has_its_seconds(

@@ -82,6 +82,16 @@ pub fn Summary.add(edit self, observation: Observation, rebuilt: Rebuilt) {
   for index, pair in rebuilt.pairs {
     invariant @has_added(old self, observation, rebuilt.pairs[..index])
 
+    prove every a: Text {
+      every b: Text {
+        identical(
+          session.named(rebuilt.pairs[..index + 1], observation, a, b),
+          session.named(rebuilt.pairs[..index], observation, a, b)
+            + session.named([pair], observation, a, b),
+        )
+      }
+    }
+
     @add_pair(observation, pair)
   }
 
