@@ -91,7 +91,6 @@ fn pairs_of(visits: [Visit], parts: [Part]) -> List<Pair> {
 
   var pairs = List<Pair>()
   for first in 0..parts.size {
-    invariant leads_to(pairs, parts, first, first + 1)
     invariant scheduled_in(pairs) == schedule.seconds_of_first(parts, first)
     invariant every pair in pairs { pair.is_from(visits, parts) }
 

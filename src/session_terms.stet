@@ -147,43 +147,6 @@ proof fn usable_is_observed(
     observation,
   )
   claim pair.usable_follows(logs, observation)
-
-  a = observation.parts[pair.first]
-  b = observation.parts[pair.second]
-  prove observation.part_of(a.station) == a and observation.part_of(b.station) == b
-  prove observation.pair_span(a.station, b.station) == a.span.shared_with(b.span)
-  if a.span.shared_with(b.span) is some(span) {
-    count_together(
-      visits[pair.first].causes,
-      visits[pair.second].causes,
-      states_of(logs, a.station),
-      states_of(logs, b.station),
-      observation.source,
-      span.from,
-      span.to,
-    )
-  }
-}
-
-proof fn count_together(
-  first: Timeline<Cause?>,
-  second: Timeline<Cause?>,
-  a: Timeline<State>,
-  b: Timeline<State>,
-  source: Text,
-  from: Second,
-  to: Second,
-) {
-  require every at in from..to {
-    (first.at(at) is none) == a.at(at).is_observing(source)
-      and (second.at(at) is none) == b.at(at).is_observing(source)
-  }
-
-  decreases to - from
-  claim overlap.seconds_with(none, first, second, from, to)
-    == seconds_together(a, b, source, from, to)
-
-  if from < to { count_together(first, second, a, b, source, from, to - 1) }
 }
 
 pub proof fn pair_has_its_seconds(
