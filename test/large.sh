@@ -41,6 +41,26 @@ expect_line "^Seconds: $((30 * pairs)) scheduled, $((30 * pairs - 20 * late)) us
 expect_line "^  late +$((10 * late)) +0 +$late$"
 expect_line "^  carried over +$((10 * late)) +0 +$late$"
 
+# If s0's part starts 10 s in, nothing is lost, and VEX gives the report that CSV does.
+awk -F, '
+NR == 1 { print > "parts.csv"; print "VEX_rev = 1.5;\n$SCHED;" > "parts.vex"; next }
+{
+  split($3, t, /[-T:Z]/)
+  print "scan " $1 ";\n  start = 2027y0" t[3] "d" t[4] "h" t[5] "m" t[6] "s; source = " $2 ";" > "parts.vex"
+  parts = ""
+  for (s = 0; s < 30; s++) {
+    from = s == 0 ? 10 : 0
+    parts = parts " " from "-30"
+    print "  station = s" s " : " from " sec : 30 sec : 0 ft : 1A : &n : 1;" > "parts.vex"
+  }
+  print "endscan;" > "parts.vex"
+  print $1 "," $2 "," $3 "," parts "," $5 > "parts.csv"
+}' schedule.csv
+"$PROGRAM" parts.csv s*.log > out
+shared=$((30 * pairs - days * 1440 * 29 * 10))
+expect_line "^Seconds: $shared scheduled, $shared usable"
+"$PROGRAM" parts.vex s*.log | cmp - out
+
 # One delay lasts for the whole session, as s0 never gets to its first source and keeps halting. The
 # work for each observation doesn't depend on how much of the delay is still to come.
 awk '$2 == "turn" { print $1 " idle"; $3 = "q0" } $2 != "track"' s0.log > stuck

@@ -5,6 +5,8 @@ example=$(dirname "$0")/../example
 
 "$PROGRAM" "$example/schedule.csv" "$example"/*.log > out
 diff "$example/report.txt" out
+"$PROGRAM" "$example/schedule.vex" "$example"/*.log > out
+diff "$example/report.txt" out
 
 # Runs the program, and checks its exit code and that its message has the given text.
 expect_failure() {
