@@ -51,11 +51,18 @@ None.
 - A scheduled station with no log gets a warning, and its pairs are lost to "no log".
 - These are refused: a log of a station that isn't scheduled, a second log of one station, an entry
   that's earlier than the one before it, and clearing a fault that isn't open.
-- So is a log with a lone CR, or any other line break but LF or CR LF, inside a line, even a comment.
+- So is a log or a `$SCHED` block with a lone CR, or any other line break but LF or CR LF, inside a line,
+  even a comment.
 - So are a schedule with no observations, two observations with one name, an observation with no
   pair or with a station listed twice, and a station that's booked for two observations at once.
 - So is a quoted cell that has swallowed a row, as two ditto marks would: one with a line break, five or
   more commas, and a time that stands alone among them. Other cells may have several lines.
+- `VEX_rev` and `$SCHED` are whole words, which end at a space, `;`, `=` or `*`. So a CSV schedule that
+  begins `VEX_revision,` or `VEX_rev,` is still CSV. VEX's keywords are compared exactly.
+- In VEX these are refused too: an empty statement (`;;`), a source with a `:`, `60sec` or `60.0 sec`, and
+  a start with a fraction or with other widths than `2027y005d17h00m00s`. Quotes protect no `;` or `*`.
+- A scan's second `start` or `source` is refused at its own line. A missing one, a missing `endscan` or
+  a station listed twice is refused at the `scan` line, and a missing or empty `$SCHED` block at line 1.
 - One `clear` ends a fault, however many times it was logged.
 - An earlier source keeps a dish "late", and not "off source", only if it's that of its previous
   observation, or of one before that which the dish hadn't got past by the previous one's end. It

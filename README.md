@@ -23,12 +23,46 @@ with 2 for a wrong command line, a file that can't be read or a report that can'
 pipe ends it quietly with 141.
 
 ## The files
-The **schedule** is CSV. Its rows and columns may be in any order, and other columns are ignored.
-A row of empty cells, such as `,,,,`, is a blank line. Observations may overlap if they share no
-station.
+The **schedule** is CSV or VEX. It gives each station a *part* of an observation: `10-60` runs from
+10 s after the start until 60 s after it. Both numbers are whole, the first at least 0 and the second
+greater.
+
+- An observation lasts from its start to its latest part's end. If any part is shorter than that, the
+  report has a line like `Parts: Ho 0-40, Ht 0-60, Yg 10-60` under its heading.
+- A pair is scheduled for the seconds that its two parts share. Two stations that share none aren't a
+  pair, and an observation needs at least one pair.
+- A station is booked from the observation's start to the end of its own part. Its next observation
+  may start then, while the others carry on.
+
+In **CSV**, `seconds` has one part for all stations, or one for each in the row's order, and `40` means
+`0-40`. Rows and columns may be in any order, and other columns are ignored. A row of empty cells, such
+as `,,,,`, is a blank line.
 
     observation,source,start,seconds,stations
-    001,0537-441,2027-01-05T17:00:00Z,60,Ht Ho Yg
+    001,0537-441,2027-01-05T17:00:00Z,10-60 60 40,Yg Ht Ho
+    002,OJ287,2027-01-05T17:02:00Z,30,Ht Yg
+
+A schedule whose first non-blank text is `VEX_rev` is **VEX**, whatever its name. This one says the
+same, and gives the same report:
+
+    VEX_rev = 1.5;
+    $SCHED;
+    scan 001;
+      start = 2027y005d17h00m00s; mode = SX; source = 0537-441;
+      station = Yg : 10 sec : 60 sec : 0 ft : 1A : &n : 1;  * slow to turn
+      station = Ht :  0 sec : 60 sec;
+      station = Ho :  0 sec : 40 sec;
+    endscan;
+    scan 002;
+      start = 2027y005d17h02m00s; source = OJ287;
+      station = Ht : 0 sec : 30 sec; station = Yg : 0 sec : 30 sec;
+    endscan;
+
+Only its one `$SCHED;` block is read, up to the next line that begins with `$`. Statements end with `;`
+and may share or span lines, and `*` starts a comment. A scan holds, in any order, one `start` (in UTC,
+by day of the year), one `source` and each `station` with its part. A station's further fields are
+ignored, as are a scan's `mode`, `intent` and `data_transfer`. Anything else in the block is refused,
+with the line where the statement begins, or the `scan` line for a mistake of the whole scan.
 
 Each station has one **log**. It begins with a line like `station Ht`, and then has an entry on each
 line, in order of time, such as `2027-01-05T17:00:20Z track 0537-441`. A line that starts with `#` is
@@ -51,6 +85,9 @@ from its first entry to its last,** so end it with a `note` if the last real ent
 A second is usable if, for all of it, both dishes tracked the observation's source and recorded with
 no fault. Otherwise it's counted once, under the first of these that applies to either station.
 A dish has *arrived* once it has tracked the source for a whole second of the observation.
+
+In these rules, an observation's start, end and seconds are always those of **the station's own part**.
+The table of late arrivals counts the whole part, even seconds that no partner shares.
 
 | Cause | The dish |
 |-|-|
@@ -85,12 +122,13 @@ The report traces each chain of delays to the observation where it began.
 - **A long gap ends a delay.** Nothing carries over if more than **600 s** lie between the end of a
   station's observation and the start of its next.
 
-In the totals, a *pair* is two dishes in one observation. It's *complete* if it lost nothing, *lost* if
-it has no usable second, and otherwise *cut short*. It's counted under the cause that cost it the most.
+In the totals, a *pair* is two dishes that share seconds of one observation. It's *complete* if it lost
+nothing, *lost* if it has no usable second, and otherwise *cut short*. It's counted under the cause that
+cost it the most.
 
 ## What's proved, and what's tested
-The proofs start from the schedule's rows and the logs' lines, and end at the numbers that are handed
-over to be printed. They cover the runs that finish.
+The proofs start from the schedule's rows or scans and the logs' lines, and end at the numbers that are
+handed over to be printed. They cover the runs that finish.
 
 **Logs**
 - No line is skipped: apart from blank lines and comments, one names the station, and each of the
@@ -103,20 +141,24 @@ over to be printed. They cover the runs that finish.
   log observes nothing. The call in main that joins these two steps is only tested.
 
 **The schedule**
-- It has each row that was read once, in order of their starts, and no station is in two observations
-  at once or listed twice in one. Only a real clash is refused as one. Reading the CSV into rows is
-  only tested, and so is refusing stray quotes that would hide a row.
+- It has each row or scan that was read once, in order of their starts. No station is booked for two
+  observations at once or listed twice in one. Only a real clash is refused as one.
+- When a row or scan becomes an observation, each station keeps the part that was read for it, and the
+  latest part's end is the observation's. Every observation has a pair, and only one that really has
+  none is refused for that.
+- Reading the text of CSV and VEX is only tested. So are that the two give the same report, and
+  refusing stray quotes or a missing `;` that would hide a row or a station.
 
 **Pairs**
-- Every pair of an observation's stations is worked out exactly once.
-- A pair's usable seconds are exactly those in which both dishes were observing the observation's
-  source, and its usable and lost seconds add up to the observation's length.
+- Every two stations whose parts share a second are worked out as a pair exactly once, and no others are.
+- A pair's usable and lost seconds are exactly those that its two parts share, each counted once. The
+  usable ones are those in which both dishes were observing the observation's source.
 - Each second that a pair lost is counted under just one cause, which one of its stations had, even if
   both lost it. That two stations' causes rank as in the table above is only tested.
 
 **Causes**
-- Each second that a station lost has the cause that the table above gives it. NOTES.md says which
-  earlier sources make a dish late and not off source.
+- Each second of its part that a station lost has the cause that the table above gives it. NOTES.md says
+  which earlier sources make a dish late and not off source.
 - A delay carries over when the rules above say so, and only then.
 - No more seconds carry over than the previous observation lost to lateness or a fault, plus those
   after its end in which the dish had yet to reach its source and was still on its way.
@@ -137,11 +179,11 @@ over to be printed. They cover the runs that finish.
 
 **The tests** also cover the printing, and that good files are accepted. They compare the whole report,
 apart from its spacing, with that of a slow model that works out each second on its own. Their made-up
-sessions have up to six stations, observations at once and missing logs. The spacing, the exit codes
-and the messages for bad input are tested by examples.
+sessions have up to six stations, uneven parts, observations at once and missing logs, and each is run
+from both CSV and VEX. The spacing, the exit codes and the messages for bad input are tested by examples.
 
 **At run time,** indexes and sums that the compiler hasn't proved safe are checked, and one that failed
 would stop the program.
 
-A month of 30 stations, which is 19 million pairs, takes 3 to 8 s and 460 MB. If every pair is lost,
-it takes 1.5 GB, or 9 s and 2.1 GB if every dish carries a delay through the whole month.
+A month of 30 stations, which is 19 million pairs, takes 3 to 8 s and 480 MB. If every pair is lost,
+it takes 1.5 GB, or 9 to 13 s and 2.2 GB if every dish carries a delay through the whole month.
