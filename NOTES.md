@@ -1,7 +1,10 @@
 # Notes
 
 ## Open questions
-None.
+1. **Which fault gets a second that several spoiled, at one station or at both of a pair?** The ticket
+   for `--faults` doesn't say. Charging each would count the second twice, against rules 2 and 3, so we
+   charge only the one that was opened first. A fault that lies wholly within an older one then has no
+   row, and mending the older one wouldn't win those seconds back.
 
 ## Rules that must always hold
 1. A second is usable only when both dishes were tracking the observation's source and recording,
@@ -16,6 +19,9 @@ None.
    says anything is skipped, and nothing is guessed.
 7. A VEX schedule and a CSV one that say the same give the same report.
 8. A CSV schedule with one length for each observation gives the report that it did before parts.
+9. A fault is only charged with seconds that it spoiled at its own station.
+10. Each second that a pair lost under the cause "fault" is charged to just one fault, and no other is.
+11. Apart from the table by fault, the report is the same with `--faults` as without.
 
 ## Other rules
 - A second in which both dishes recorded the same source, but not the scheduled one, is lost. Time
@@ -64,6 +70,10 @@ None.
 - A scan's second `start` or `source` is refused at its own line. A missing one, a missing `endscan` or
   a station listed twice is refused at the `scan` line, and a missing or empty `$SCHED` block at line 1.
 - One `clear` ends a fault, however many times it was logged.
+- Which fault was opened first goes by the logs' times, with their fractions. Logging an open fault again
+  doesn't make it newer, but opening it after a `clear` does. A tie goes to the earlier line of one log,
+  and between two stations to the one that's first in the pair's name.
+- A fault that's logged and cleared just as a second starts spoils that second, and counts as opened then.
 - An earlier source keeps a dish "late", and not "off source", only if it's that of its previous
   observation, or of one before that which the dish hadn't got past by the previous one's end. It
   had got past them all unless it was aimed at one of them, and not its own source, in that last second.
