@@ -44,6 +44,11 @@ Instant is Ordered
 
 pub fn Instant.is_whole_second(self) -> Bool { @nanos % nanos_per_second == 0 }
 
+// The first second that starts at this instant or after it.
+pub fn Instant.rounded_up(self) -> Int {
+  if @nanos > 0 { @second + 1 } else { @second }
+}
+
 pub fn read_instant(text: Str, line: Int) -> Instant {
   stamp = time.Timestamp.parse(text) catch _ {
     fail Mistake { line, message: "'{text}' isn't a time like 2027-01-05T17:00:00Z" }

@@ -2,6 +2,7 @@
 part station_log_terms
 
 import ./dish { Event, Pointing, State }
+import ./fault { Fault }
 import ./input { Instant, Mistake, read_instant, read_name }
 import ./seconds { Second }
 import ./timeline { Timeline }
@@ -9,6 +10,7 @@ import ./timeline { Timeline }
 pub type StationLog {
   pub readonly station: Text,
   pub readonly states: Timeline<State>,
+  pub readonly faults: Timeline<Fault?>,
   pub readonly entries: ProofOnly<List<Entry>>,
 }
   // Each second has the state that the entries give it.
@@ -59,6 +61,7 @@ pub fn read(text: Str) -> StationLog {
   StationLog {
     station: station else fail Mistake { line: 1, message: no_station },
     states: replay(entries),
+    faults: fault.by_second(entries),
     entries: proof_only(entries),
   }
 }
