@@ -4,6 +4,7 @@
 import cli
 import io
 import system
+import ./charges { Faults }
 import ./input { Mistake }
 import ./schedule { Schedule }
 import ./session { Logs }
@@ -15,6 +16,7 @@ data Options {
   schedule: cli.File,  // VEX, or CSV with the columns observation, source, start, seconds, stations
   logs: LogFiles,      // one log for each station
   summary: Bool,       // print only the totals, and not each observation
+  faults: Bool,        // also print the seconds that pairs lost to each fault
 }
 
 type LogFiles = List<cli.File> where it.size > 0, "name at least one log"
@@ -38,21 +40,26 @@ fn read_schedule(file: cli.File) -> Schedule {
   schedule.read(text) catch mistake { fail refusal(file, mistake) }
 }
 
-fn read_logs(files: [cli.File], stations: [Text]) -> Logs {
+fn read_logs(files: [cli.File], stations: [Text]) -> (Logs, Faults) {
   // Each log that's read is kept under the station that it names, and nothing else is kept.
   claim if succeeds {
-    every station_log.read(_) returned log { identical(result.get(log.station), log.states) }
+    every station_log.read(_) returned log {
+      identical(result.0.get(log.station), log.states)
+        and identical(result.1.get(log.station), log.faults)
+    }
   }
 
   claim if succeeds {
-    every station, _ in result {
+    every station, _ in result.0 {
       any station_log.read(_) returned log { log.station == station }
     }
   }
 
-  claim if succeeds { result.size == files.size }
+  claim if succeeds {
+    result.0.size == files.size and result.1.keys() == result.0.keys()
+  }
 
-  var logs: Logs = Map()
+  var logs: Logs = Map(), faults: Faults = Map()
   for file in files {
     text = read_text(file)
     log = station_log.read(text) catch mistake { fail refusal(file, mistake) }
@@ -65,22 +72,30 @@ fn read_logs(files: [cli.File], stations: [Text]) -> Logs {
     }
 
     logs[log.station] = log.states
+    faults[log.station] = log.faults
   }
 
-  logs
+  (logs, faults)
 }
 
 fn run(options: Options) {
   plan = read_schedule(options.schedule)
-  var logs = read_logs(options.logs, plan.stations)
+  var (logs, faults) = read_logs(options.logs, plan.stations)
   for station in plan.stations {
     if logs.has(station) { continue }
     io.print_error("samestar: warning: there's no log of {station}, so all its pairs are lost")
   }
 
+  to_charge = if options.faults { faults } else { none }
   io.with_stdout(print => {
     // A plain `logs` would be copied here, which takes half as much memory again.
-    session_report.write(plan, replace(edit logs, Map()), options.summary, text => print(text))
+    session_report.write(
+      plan,
+      replace(edit logs, Map()),
+      to_charge,
+      options.summary,
+      text => print(text),
+    )
   })
 }
 

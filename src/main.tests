@@ -42,6 +42,20 @@ test "--summary leaves out the observations" with scenarios {
   })
 }
 
+test "--faults adds its table to the example, and is in the help" with scenarios {
+  with_example(() => {
+    by_fault = """
+      Seconds that pairs lost, by fault
+        station  fault     seconds
+        Ho       receiver       40
+      """
+    report = example_report.utf8_lossy().replace("\nPairs: ", "\n{by_fault}\n\nPairs: ")
+    expect run_command("--faults schedule.csv ht.log ho.log yg.log")
+      == CommandResult { stdout: report }
+    expect run_command("--help").stdout.contains("--faults")
+  })
+}
+
 test "a session that lost nothing has no tables of losses" with scenarios {
   with_example(() => {
     write_file(
@@ -115,7 +129,8 @@ fn damaged(file: [u8], position: u16, new_byte: u8?) -> List<u8> {
 fn rebuild_all(schedule_file: [u8], log_file: [u8]) {
   plan = schedule.read(input.decode(schedule_file)) catch Mistake(_) { return }
   log = station_log.read(input.decode(log_file)) catch Mistake(_) { return }
-  session_report.write(plan, Map.of_pairs([(log.station, log.states)]), false, _ => {})
+  faults = Map.of_pairs([(log.station, log.faults)])
+  session_report.write(plan, Map.of_pairs([(log.station, log.states)]), faults, false, _ => {})
 }
 
 test "damaged input doesn't crash or hang the program" (position: u16, new_byte: u8?) {

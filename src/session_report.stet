@@ -1,11 +1,19 @@
 // Takes a session through its whole schedule, and writes each part of the report when it's ready.
+import ./charges { Charges, Faults }
 import ./report
 import ./schedule { Observation, Schedule }
 import ./session { Logs, Rebuilt, Session }
 import ./summary { Summary }
 import ./tally { Tally }
 
-pub fn write<E>(plan: Schedule, take logs: Logs, only_totals: Bool, print: fn(Str) fails E) {
+// The table by fault is left out if `faults` is none.
+pub fn write<E>(
+  plan: Schedule,
+  take logs: Logs,
+  faults: Faults?,
+  only_totals: Bool,
+  print: fn(Str) fails E,
+) {
   // What's printed of an observation comes from each station's own log and earlier observations.
   claim before report.describe(shown, found) {
     any at, scheduled in plan.observations {
@@ -14,9 +22,9 @@ pub fn write<E>(plan: Schedule, take logs: Logs, only_totals: Bool, print: fn(St
   }
 
   // The totals that are printed are those of the whole schedule.
-  claim before Summary.text(totals) { are_totals_of(totals, plan.observations, old logs) }
+  claim before Summary.text(totals, _) { are_totals_of(totals, plan.observations, old logs) }
 
-  var session = Session.new(plan.stations, logs), summary = Summary.new()
+  var session = Session.new(plan.stations, logs), summary = Summary.new(), charges = Charges.new()
   for index, observation in plan.observations {
     invariant identical(session.logs, old logs) and session.done == plan.observations[..index]
     invariant are_totals_of(summary, plan.observations[..index], old logs)
@@ -26,10 +34,11 @@ pub fn write<E>(plan: Schedule, take logs: Logs, only_totals: Bool, print: fn(St
     spec before = summary
     summary.add(observation, rebuilt)
     proof totals_grow(before, summary, rebuilt, old logs, earlier, observation)
+    if faults is some(logged) { charges.add(logged, observation, rebuilt.pairs) }
     if not only_totals { print(report.describe(observation, rebuilt)) }
   }
 
-  print(summary.text())
+  print(summary.text(charges.ranked()))
 }
 
 // Whether the total has the seconds of these observations, and each pair's row has those that were

@@ -1,5 +1,6 @@
 // Adds up a session's observations, and writes out the totals.
 import unicode { Align }
+import ./charges { Charge }
 import ./overlap
 import ./report { pair_name }
 import ./schedule { Observation, Part }
@@ -153,8 +154,16 @@ fn Summary.add_pair(edit self, observation: Observation, pair: Pair) {
   }
 }
 
-pub fn Summary.text(self) -> Text {
-  [@late_arrivals(), @lost_pairs(), @pair_table(), @station_table(), @cause_table(), @headline()]
+pub fn Summary.text(self, charges: [Charge]) -> Text {
+  [
+    @late_arrivals(),
+    @lost_pairs(),
+    @pair_table(),
+    @station_table(),
+    @cause_table(),
+    fault_table(charges),
+    @headline(),
+  ]
     .filter(part => not part.is_empty())
     .join("\n")
 }
@@ -236,6 +245,20 @@ fn Summary.cause_table(self) -> Text {
   }
 
   number_section("Losses by cause", ["cause", "seconds", "pairs lost", "pairs cut short"], rows)
+}
+
+fn fault_table(charges: [Charge]) -> Text {
+  var rows = List<List<Text>>()
+  for charge in charges {
+    rows.push([charge.culprit.station, charge.culprit.fault, "{charge.seconds}"])
+  }
+
+  section(
+    "Seconds that pairs lost, by fault",
+    ["station", "fault", "seconds"],
+    [:left, :left, :right],
+    rows,
+  )
 }
 
 // Only the causes that cost this session something get a row or a column.
