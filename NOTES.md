@@ -73,7 +73,6 @@
 - Which fault was opened first goes by the logs' times, with their fractions. Logging an open fault again
   doesn't make it newer, but opening it after a `clear` does. A tie goes to the earlier line of one log,
   and between two stations to the one that's first in the pair's name.
-- A fault that's logged and cleared just as a second starts spoils that second, and counts as opened then.
 - An earlier source keeps a dish "late", and not "off source", only if it's that of its previous
   observation, or of one before that which the dish hadn't got past by the previous one's end. It
   had got past them all unless it was aimed at one of them, and not its own source, in that last second.

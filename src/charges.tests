@@ -44,3 +44,8 @@ test "a fault that outlasts an older one at its station competes with its own ti
   expect charged("10 fault x; 20 fault z; 30 clear x", "15 fault y; 45 clear y")
     == ["Ho x 20", "Ho z 15", "Ht y 15"]
 }
+
+test "a fault is no newer for being logged again just as it's cleared" {
+  expect charged("18.5 fault y; 20.5 clear y", "16.5 fault x; 19 fault x; 19 clear x")
+    == ["Ht x 4", "Ho y 1"]
+}

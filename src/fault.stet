@@ -28,11 +28,15 @@ pub fn by_second(entries: [Entry]) -> Timeline<Fault?> {
 
 // For each entry that logs a fault, the second after the last one that it spoils.
 fn ends_of_faults(entries: [Entry], log_end: Int) -> List<Int> {
-  var ends = List.filled(entries.size, 0), next_clear = Map<Text, Int>()
+  var ends = List.filled(entries.size, 0), end_by_name = Map<Text, Int>()
   for index, entry in reverse entries {
     match entry.event {
-      :clear(name) => next_clear[name] = entry.at.rounded_up()
-      :fault(name) => ends[index] = max(next_clear.get(name) else log_end, entry.at.second + 1)
+      :clear(name) => end_by_name[name] = entry.at.rounded_up()
+      :fault(name) => {
+        // If the fault was open already, the entry that opened it reaches at least as far.
+        ends[index] = max(end_by_name.get(name) else log_end, entry.at.second + 1)
+        end_by_name[name] = ends[index]
+      }
       else => {}
     }
   }

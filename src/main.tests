@@ -145,8 +145,15 @@ fn single_spaced(text: Str) -> Text {
   text.lines().map(line => line.words().list().join(" ") + "\n").join("")
 }
 
-fn compare_with_model(seed: u64) {
-  sessions.MadeUp { rows, scans, logs, missing } = sessions.make(seed)
+fn without_fault_table(report: Str) -> Text {
+  report.split_text("\n\n")
+    .filter(part => not part.starts_with("Seconds that pairs lost, by fault\n"))
+    .join("\n\n")
+}
+
+fn compare_with_model(seed: u64, is_faulty: Bool = false) {
+  made = if is_faulty { sessions.make_faulty(seed) } else { sessions.make(seed) }
+  sessions.MadeUp { rows, scans, logs, missing } = made
   warnings =
     missing.map(name => "samestar: warning: there's no log of {name}, so all its pairs are lost\n")
   scenarios.run(main, autostart: false, () => {
@@ -156,13 +163,22 @@ fn compare_with_model(seed: u64) {
     expect (outcome.exit_code, outcome.stderr) == (0, warnings.join(""))
     expect single_spaced(outcome.stdout) == model_report.expected(scans, logs)
 
+    by_fault = run_command("--faults plan {logs.keys().reversed().join(" ")}")
+    expect single_spaced(by_fault.stdout) == model_report.expected(scans, logs, with_faults: true)
+    expect CommandResult { ..by_fault, stdout: without_fault_table(by_fault.stdout) } == outcome
+
     write_file("plan", sessions.vex_file(rows, seed))
     expect run_command("plan {logs.keys().join(" ")}") == outcome
+    expect run_command("--faults plan {logs.keys().join(" ")}") == by_fault
   })
 }
 
 test "the report is the one that the model expects" (seed: u64) with scenarios {
   compare_with_model(seed)
+}
+
+test "so is a report with many faults at once" (seed: u64) with scenarios {
+  compare_with_model(seed, is_faulty: true)
 }
 
 // Few made-up sessions have a delay that's passed on twice, so this looks for some.

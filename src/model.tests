@@ -58,6 +58,20 @@ fn look(log: [Line], second: Int) -> Look {
   }
 }
 
+// Returns the lines that opened the faults which spoil a second, in the log's order.
+pub fn faults_in(log: [Line], second: Int) -> List<Line> {
+  var lines = List<Line>()
+  for index, line in log {
+    was_open = log[..index].last_where(each => each.word == line.word)?.verb == "fault"
+    if line.verb != "fault" or was_open { continue }
+    rest = log[index..].filter(each => each.word == line.word)
+    own = rest.first_items((rest.find_where(each => each.verb == "clear") else rest.size) + 1)
+    if in_force(own, second, _ => true).any(each => each.verb == "fault") { lines.push(line) }
+  }
+
+  lines
+}
+
 // One station's looks, from second 0 until after its log has ended, and its own observations.
 pub type Dish { looks: List<Look>, scans: List<Scan> }
 

@@ -38,10 +38,10 @@ fn describe_pair(start: Int, counts: [Count]) -> Text {
   text
 }
 
-pub fn expected(scans: [Scan], logs: Map<Text, List<Line>>) -> Text {
+pub fn expected(scans: [Scan], logs: Map<Text, List<Line>>, with_faults: Bool = false) -> Text {
   stations = Set.of(scans.flat_map(scan => scan.stations)).keys().sorted()
   dishes = Map.of(stations, name => (copy name, Dish.new(logs.get(name) else [], scans, name)))
-  var details = "", counts = List<Count>(), outcomes = List<Outcome>()
+  var details = "", counts = List<Count>(), outcomes = List<Outcome>(), charged = List<Text>()
   for scan in scans {
     size = scan.to - scan.from
     details.add(
@@ -60,6 +60,10 @@ pub fn expected(scans: [Scan], logs: Map<Text, List<Line>>) -> Text {
         seconds = both.map(second => count_second(a, causes[i][second], b, causes[j][second]))
         details.add(describe_pair(both[0], seconds))
         outcomes.push(outcome(scan, seconds))
+        for n, each in seconds {
+          if each.cause == "fault" { charged.push(oldest_fault(logs, [a, b], both[n])) }
+        }
+
         counts.append(seconds)
       }
     }
@@ -86,6 +90,11 @@ pub fn expected(scans: [Scan], logs: Map<Text, List<Line>>) -> Text {
       "Losses by cause",
       "cause seconds pairs lost pairs cut short",
       cause_rows(counts, outcomes),
+    )
+    + section(
+      "Seconds that pairs lost, by fault",
+      "station fault seconds",
+      if with_faults { fault_rows(charged) } else { [] },
     )
     + totals(counts, outcomes)
 }
@@ -167,6 +176,20 @@ fn cause_rows(counts: [Count], outcomes: [Outcome]) -> List<Text> {
   }
 
   rows
+}
+
+// The station and the name of the fault that a pair's second is charged to.
+fn oldest_fault(logs: Map<Text, List<Line>>, pair: [Text], second: Int) -> Text {
+  faults = pair.flat_map(station => {
+    model.faults_in(logs[station], second).map(line => (line.tick, "{station} {line.word}"))
+  })
+
+  faults.sorted_by(((tick, _)) => tick)[0].1
+}
+
+fn fault_rows(charged: [Text]) -> List<Text> {
+  sorted = charged.sorted()
+  sorted.chunks_by(each => each).sorted_by(run => -run.size).map(run => "{run[0]} {run.size}")
 }
 
 fn totals(counts: [Count], outcomes: [Outcome]) -> Text {

@@ -29,6 +29,26 @@ pub fn make(seed: u64) -> MadeUp {
   MadeUp { rows, scans, logs, missing }
 }
 
+// The same session with many more faults, which overlap at one station and between stations.
+pub fn make_faulty(seed: u64) -> MadeUp {
+  var made = make(seed), rng = random.new(seed)
+  for station in made.logs.keys() {
+    var lines = copy made.logs[station]
+    for _ in 0..rng.below(9) {
+      tick = 2 * made.scans[rng.below(made.scans.size)].from - 2 + rng.below(12)
+      word: Text = if rng.below(2) == 0 { "x" } else { "y" }
+      lines.push(Line { tick, verb: "fault", word })
+      if rng.below(8) > 0 {
+        lines.push(Line { tick: tick + rng.below(9), verb: "clear", word })
+      }
+    }
+
+    made.logs[station] = as_log(lines)
+  }
+
+  made
+}
+
 // A scan starts soon after its own stations are free, so scans that share none often overlap. A few
 // wait for about as long as a delay can last.
 fn make_rows(edit rng: Rng) -> List<Scan> {
@@ -97,8 +117,11 @@ fn make_log(edit rng: Rng, scans: [Scan], station: Str) -> List<Line> {
 
   for _ in 0..rng.below(4) { lines.append(make_trouble(edit rng, rng.below(tick + 1))) }
   if rng.below(4) > 0 { lines.push(Line { tick, verb: "note", word: "bye" }) }
+  as_log(lines)
+}
 
-  // A fault can only be cleared while it's open.
+// Puts lines in order of time. A fault can only be cleared while it's open.
+fn as_log(lines: [Line]) -> List<Line> {
   var log = List<Line>()
   for line in lines.sorted_by(line => line.tick) {
     is_open = log.last_where(earlier => earlier.word == line.word)?.verb == "fault"
