@@ -70,6 +70,18 @@ last=$((days * 1440 - 1))
 expect_line "^  s0 +$last +0 +30 +$((last - 1)) +0$"
 expect_line "^  carried over +$((30 * 29 * last)) +$((29 * last)) +0$"
 
+# In every observation s1 opens a new fault that it never clears, and s2 has wind. The work doesn't
+# depend on how many faults are open, and the seconds of s1/s2 are charged once.
+awk '{ print } $3 == "on" { print $1 " fault f" n++ }' s1.log > faulty
+mv faulty s1.log
+awk '{ print } $2 == "record" { print $1, ($3 == "on" ? "fault" : "clear"), "wind" }' s2.log > faulty
+mv faulty s2.log
+"$PROGRAM" --summary --faults schedule.csv s*.log > out
+per_pair=$((days * 1440 * 30))
+expect_line "^  fault +$((57 * per_pair)) +$((57 * days * 1440)) +0$"
+expect_line "^  s1 +f0 +$((29 * per_pair))$"
+expect_line "^  s2 +wind +$((28 * per_pair))$"
+
 # The work doesn't depend on how long an observation is.
 printf 'observation,source,start,seconds,stations\nall,Q,0001-01-01T00:00:00Z,300000000000,a b\n' > long.csv
 for station in a b; do
@@ -78,3 +90,8 @@ for station in a b; do
 done
 "$PROGRAM" long.csv a.log b.log > out
 expect_line '^Seconds: 300000000000 scheduled, 299999999999 usable \(99.9%\), 1 lost'
+
+# Nor on how long a fault is.
+printf '%s\n' 'station b' '0000-01-01T00:00:00Z fault wind' '9999-12-31T23:59:59Z note' > b.log
+"$PROGRAM" --faults long.csv a.log b.log > out
+expect_line '^  b +wind +300000000000$'
