@@ -1,5 +1,8 @@
 // Finds which of a station's faults spoiled each second.
+part fault_terms
+
 import ./input { Instant }
+import ./seconds { Second }
 import ./station_log { Entry }
 import ./timeline { Timeline }
 
@@ -7,12 +10,24 @@ pub data Fault { name: Text, opened: Instant }
 
 // Gives each second that a log covers the fault that was opened first, of those that spoiled it.
 pub fn by_second(entries: [Entry]) -> Timeline<Fault?> {
+  proved require station_log.is_in_order(entries)
+  claim every second: Second { is_first(result.at(second), entries, second) }
+
   var faults = Timeline.new<Fault?>(none)
   if entries.is_empty() { return faults }
   log_end = entries[entries.size - 1].at.second
   ends = ends_of_faults(entries, log_end)
   var done = min(entries[0].at.rounded_up(), log_end)
   for index, entry in entries {
+    invariant min(entries[0].at.rounded_up(), log_end) <= done <= log_end
+    invariant every second: Second {
+      if second < done {
+        is_first(faults.at(second), entries, second)
+      } else {
+        every i in 0..index { not lasts_into(entries, i, second) }
+      }
+    }
+
     :fault(name) = entry.event else continue
     from = max(entry.at.second, done)
     to = min(ends[index], log_end)
@@ -28,8 +43,16 @@ pub fn by_second(entries: [Entry]) -> Timeline<Fault?> {
 
 // For each entry that logs a fault, the second after the last one that it spoils.
 fn ends_of_faults(entries: [Entry], log_end: Int) -> List<Int> {
+  claim result.size == entries.size
+  claim every i in 0..entries.size { is_end_of(result[i], entries, i, log_end) }
+
   var ends = List.filled(entries.size, 0), end_by_name = Map<Text, Int>()
   for index, entry in reverse entries {
+    invariant every i in index..entries.size { is_end_of(ends[i], entries, i, log_end) }
+    invariant every name: Text {
+      ends_at(end_by_name.get(name) else log_end, entries, index, name, log_end)
+    }
+
     match entry.event {
       :clear(name) => end_by_name[name] = entry.at.rounded_up()
       :fault(name) => {

@@ -24,10 +24,16 @@ pub fn write<E>(
   // The totals that are printed are those of the whole schedule.
   claim before Summary.text(totals, _) { are_totals_of(totals, plan.observations, old logs) }
 
+  // The rows by fault add up to the seconds that were lost under that cause.
+  claim before Summary.text(totals, rows) {
+    rows.sum(row => row.seconds) == if faults is none { 0 } else { totals.total.lost_to(:fault) }
+  }
+
   var session = Session.new(plan.stations, logs), summary = Summary.new(), charges = Charges.new()
   for index, observation in plan.observations {
     invariant identical(session.logs, old logs) and session.done == plan.observations[..index]
     invariant are_totals_of(summary, plan.observations[..index], old logs)
+    invariant charges.total() == if faults is none { 0 } else { summary.total.lost_to(:fault) }
 
     spec earlier = plan.observations[..index]
     rebuilt = session.rebuild(observation)

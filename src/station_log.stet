@@ -21,6 +21,15 @@ pub type StationLog {
       @states.at(second).is_observing(source) == shows_observing(@entries, source, second)
     }
   }
+  // Each second has the fault that was opened first, of those that spoiled it.
+  claim every second: Second { fault.is_first(@faults.at(second), @entries, second) }
+  // So no fault has a second that it didn't spoil, and no spoiled second is left without one.
+  claim every second: Second {
+    if @faults.at(second) is some(first) { spoils(@entries, first.name, second) }
+  }
+  claim every second: Second {
+    (@faults.at(second) is not none) == @states.at(second).has_fault
+  }
 
 pub data Entry { line: Int, at: Instant, event: Event }
 
@@ -58,10 +67,19 @@ pub fn read(text: Str) -> StationLog {
     entries.push(entry)
   }
 
+  states = replay(entries)
+  faults = fault.by_second(entries)
+  prove every second: Second {
+    (if faults.at(second) is some(first) { spoils(entries, first.name, second) })
+      and (faults.at(second) is not none) == states.at(second).has_fault
+  } by {
+    faults_agree(entries, second, states.at(second), faults.at(second))
+  }
+
   StationLog {
     station: station else fail Mistake { line: 1, message: no_station },
-    states: replay(entries),
-    faults: fault.by_second(entries),
+    states,
+    faults,
     entries: proof_only(entries),
   }
 }

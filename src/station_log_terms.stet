@@ -27,14 +27,21 @@ pub spec fn shows_observing(entries: [Entry], source: Text, second: Second) -> B
     and every event in events_in(entries, second) { not dish.interrupts(event, source) }
 }
 
+// Whether a fault is stamped in a second that the log covers, or is open for part of it.
+spec fn spoils(entries: [Entry], name: Text, second: Second) -> Bool {
+  covers(entries, second)
+    and (is_open_after(by_start_of(entries, second), name)
+      or events_in(entries, second).has(:fault(name)))
+}
+
 // Whether all of a second is between the first entry and the last.
-spec fn covers(entries: [Entry], second: Second) -> Bool {
+pub spec fn covers(entries: [Entry], second: Second) -> Bool {
   entries.size > 0
     and entries[0].is_by_start_of(second)
     and second < entries[entries.size - 1].at.second
 }
 
-spec fn Entry.is_by_start_of(self, second: Second) -> Bool {
+pub spec fn Entry.is_by_start_of(self, second: Second) -> Bool {
   @at.second < second or (@at.second == second and @at.nanos <= 0)
 }
 
@@ -87,7 +94,7 @@ spec fn gives(entries: [Entry], second: Second, state: State) -> Bool {
   state.sums_up(state_after(by_start_of(entries, second)), events_in(entries, second))
 }
 
-spec fn is_in_order(entries: [Entry]) -> Bool {
+pub spec fn is_in_order(entries: [Entry]) -> Bool {
   every j in 0..entries.size {
     every i in 0..j { entries[i].at <= entries[j].at }
   }
@@ -124,4 +131,67 @@ proof fn quiet_second(entries: [Entry], done: Int, second: Second) {
   claim gives(entries, second, state_after(entries[..done]))
 
   filter_is_slice(entries, 0, done, entry => entry.is_by_start_of(second))
+}
+
+// The fault that a second is given spoiled it, and every second that one spoiled is given one.
+proof fn faults_agree(entries: [Entry], second: Second, state: State, found: Fault?) {
+  require is_in_order(entries),
+    gives(entries, second, state),
+    fault.is_first(found, entries, second)
+  claim if found is some(first) { spoils(entries, first.name, second) }
+  claim (found is not none) == state.has_fault
+
+  prove every name: Text {
+    spoils(entries, name, second) == any i, entry in entries {
+      entry.event == :fault(name) and fault.lasts_into(entries, i, second)
+    }
+  } by {
+    spoils_if_it_lasts(entries, name, second)
+  }
+}
+
+proof fn spoils_if_it_lasts(entries: [Entry], name: Text, second: Second) {
+  require is_in_order(entries)
+  claim spoils(entries, name, second) == any i, entry in entries {
+    entry.event == :fault(name) and fault.lasts_into(entries, i, second)
+  }
+
+  start = entries.find_where(entry => not entry.is_by_start_of(second)) else entries.size
+  filter_is_slice(entries, 0, start, entry => entry.is_by_start_of(second))
+  prove events_in(entries, second).has(:fault(name))
+    == any entry in entries { entry.event == :fault(name) and entry.at.second == second }
+  later_entries_reach(entries, start, name, second)
+  open_fault_reaches(entries, start, name, second)
+}
+
+proof fn later_entries_reach(entries: [Entry], from: Int, name: Text, second: Second) {
+  require 0 <= from <= entries.size
+  require every i in from..entries.size { not entries[i].is_by_start_of(second) }
+  decreases entries.size - from
+  claim fault.reaches(entries, from, name, second)
+
+  if from < entries.size { later_entries_reach(entries, from + 1, name, second) }
+}
+
+proof fn open_fault_reaches(entries: [Entry], count: Int, name: Text, second: Second) {
+  require 0 <= count <= entries.size, every i in 0..count { entries[i].is_by_start_of(second) }
+  decreases count
+
+  spec goes_on =
+    is_open_after(entries[..count], name) and fault.reaches(entries, count, name, second)
+  claim if goes_on {
+    any i in 0..count {
+      entries[i].event == :fault(name) and fault.reaches(entries, i, name, second)
+    }
+  }
+
+  claim every i in 0..count {
+    if entries[i].event == :fault(name) and fault.reaches(entries, i, name, second) {
+      goes_on or any j in 0..count {
+        entries[j].event == :fault(name) and entries[j].at.second >= second
+      }
+    }
+  }
+
+  if count > 0 { open_fault_reaches(entries, count - 1, name, second) }
 }

@@ -65,6 +65,8 @@ pub spec fn Summary.has_added(
   pairs: [Pair],
 ) -> Bool {
   @total.scheduled == before.total.scheduled + pairs.sum(pair => pair.overlap.tally.scheduled)
+    and @total.lost_to(:fault)
+      == before.total.lost_to(:fault) + pairs.sum(pair => pair.overlap.tally.lost_to(:fault))
     and every a: Text {
       every b: Text {
         @row(a, b).scheduled
