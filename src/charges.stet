@@ -35,16 +35,7 @@ pub fn Charges.add(edit self, faults: Faults, observation: Observation, pairs: [
   // No second is charged twice, or left out.
   claim @total() == (old self).total() + pairs.sum(pair => pair.overlap.tally.lost_to(:fault))
 
-  for index, pair in pairs {
-    invariant every culprit: Culprit {
-      @of(culprit)
-        == (old self).of(culprit)
-          + pairs[..index].sum(each => culprit.cost_to(faults, observation, each))
-    }
-
-    invariant @total()
-      == (old self).total() + pairs[..index].sum(each => each.overlap.tally.lost_to(:fault))
-
+  for pair in pairs {
     first = observation.parts[pair.first].station
     second = observation.parts[pair.second].station
     @add_pair(faults, first, second, pair.overlap.stretches)
@@ -62,8 +53,6 @@ fn Charges.add_pair(edit self, faults: Faults, a: Text, b: Text, stretches: [Str
     invariant every culprit: Culprit {
       @of(culprit) == (old self).of(culprit) + culprit.cost_in(faults, a, b, stretches[..index])
     }
-
-    invariant @total() == (old self).total() + overlap.lost_in(stretches[..index], :fault)
 
     if stretch.cause() == :fault { @add_span(faults, a, b, stretch.span) }
   }
