@@ -7,9 +7,11 @@ together, and says why the rest were lost.
     stet release -o out/samestar
     out/samestar example/schedule.csv example/*.log
     out/samestar --summary example/schedule.csv example/*.log
+    out/samestar --faults example/schedule.csv example/*.log
 
 The first run prints [example/report.txt](example/report.txt), which has each observation and then
-the totals. `--summary` prints only the totals. Here is one pair of one observation:
+the totals. `--summary` prints only the totals, and `--faults` adds [a table by fault](#faults) to
+them. Here is one pair of one observation:
 
     Observation 001: 0537-441 at 2027-01-05T17:00:00Z for 60 s
       Ho/Ht: 30 s usable, 30 s lost
@@ -126,6 +128,25 @@ In the totals, a *pair* is two dishes that share seconds of one observation. It'
 nothing, *lost* if it has no usable second, and otherwise *cut short*. It's counted under the cause that
 cost it the most.
 
+## Faults
+`--faults`, with or without `--summary`, prints one more table after "Losses by cause":
+
+    Seconds that pairs lost, by fault
+      station  fault     seconds
+      Ht       wind           40
+      Ho       receiver       12
+      Yg       wind            6
+
+- There's a row for each station and exact name of a fault, however often it was opened. Rows go from
+  most seconds to fewest, and then by station and by fault. A row of 0 is left out, as is an empty table.
+- The seconds are those of pairs, so 20 s of wind at a dish with two partners is 40.
+- Only seconds lost under the cause "fault" count. `fault at Ho (also late at Ht)` does, and
+  `no log at Ht (also fault at Ho)` doesn't.
+- A fault spoils any second that it's stamped in or open for part of. One that's never cleared lasts
+  until the log ends.
+- **If several faults spoil a pair's second,** at one station or at both, only the one that was opened
+  first is charged. So the rows add up to the seconds of "fault" in "Losses by cause".
+
 ## What's proved, and what's tested
 The proofs start from the schedule's rows or scans and the logs' lines, and end at the numbers that are
 handed over to be printed. They cover the runs that finish.
@@ -177,13 +198,24 @@ handed over to be printed. They cover the runs that finish.
   counts of complete, cut short and lost pairs, the shares, and the lists of late arrivals and of lost
   pairs.
 
+**Faults**
+- Each second of a log that any fault spoiled is given one that did, the first to be opened, and no
+  other second is given one. These are kept under the station that the log names.
+- When an observation is added to the table, each second that a pair lost under "fault" is charged to the
+  fault that one of its stations was given for that second, in that station's row. If both have one, it's
+  the older. Nothing else is charged. The calls that pass the faults from main to this step are only tested.
+- The rows add up to the session's seconds of "fault". They're in the order above, with none twice and
+  none of 0. That `--faults` changes nothing else in the report is only tested.
+
 **The tests** also cover the printing, and that good files are accepted. They compare the whole report,
 apart from its spacing, with that of a slow model that works out each second on its own. Their made-up
-sessions have up to six stations, uneven parts, observations at once and missing logs, and each is run
-from both CSV and VEX. The spacing, the exit codes and the messages for bad input are tested by examples.
+sessions have up to six stations, uneven parts, observations at once, overlapping faults and missing
+logs. Each is run from both CSV and VEX, with and without `--faults`. The spacing, the exit codes and the
+messages for bad input are tested by examples.
 
 **At run time,** indexes and sums that the compiler hasn't proved safe are checked, and one that failed
-would stop the program.
+would stop the program. So would a second lost under "fault" for which no fault was found.
 
 A month of 30 stations, which is 19 million pairs, takes 3 to 8 s and 480 MB. If every pair is lost,
 it takes 1.5 GB, or 9 to 13 s and 2.2 GB if every dish carries a delay through the whole month.
+If every dish has a new fault in each observation, `--faults` takes 10 to 15 s and 2 GB.
