@@ -149,7 +149,9 @@ cost it the most.
 
 ## What's proved, and what's tested
 The proofs start from the schedule's rows or scans and the logs' lines, and end at the numbers that are
-handed over to be printed. They cover the runs that finish.
+handed over to be printed. They cover the runs that finish. Two links between proved steps are only
+tested: passing the schedule, the logs and their faults on to be counted, and passing the sorted rows by
+fault on to be printed.
 
 **Logs**
 - No line is skipped: apart from blank lines and comments, one names the station, and each of the
@@ -159,16 +161,17 @@ handed over to be printed. They cover the runs that finish.
   when they show it tracking the source and recording without a fault for all of that second, and
   never before the first entry or after the last.
 - Each log is kept under the station that it names, and each station is judged by its own. One with no
-  log observes nothing. The call in main that joins these two steps is only tested.
+  log observes nothing.
 
 **The schedule**
-- It has each row or scan that was read once, in order of their starts. No station is booked for two
-  observations at once or listed twice in one. Only a real clash is refused as one.
-- When a row or scan becomes an observation, each station keeps the part that was read for it, and the
-  latest part's end is the observation's. Every observation has a pair, and only one that really has
-  none is refused for that.
-- Reading the text of CSV and VEX is only tested. So are that the two give the same report, and
-  refusing stray quotes or a missing `;` that would hide a row or a station.
+- Each row or scan that was read becomes just one observation, and they're in order of their starts.
+- No station is booked for two observations at once or listed twice in one. A schedule is only refused
+  for a double booking if it really has one.
+- Each station keeps the part that was read for it, and an observation ends when its latest part does.
+- Every observation has a pair, and none that has one is refused for lacking it.
+- Reading the text of CSV and VEX is only tested, as is getting the same report from both. So are the
+  checks for stray quotes or a missing `;` that would hide a row or a station. They can miss one that
+  has another mistake too.
 
 **Pairs**
 - Every two stations whose parts share a second are worked out as a pair exactly once, and no others are.
@@ -199,19 +202,18 @@ handed over to be printed. They cover the runs that finish.
   pairs.
 
 **Faults**
-- Each second of a log that any fault spoiled is given one that did, the first to be opened, and no
-  other second is given one. These are kept under the station that the log names.
-- When an observation is added to the table, each second that a pair lost under "fault" is charged to the
-  fault that one of its stations was given for that second, in that station's row. If both have one, it's
-  the older. Nothing else is charged. The calls that pass the faults from main to this step are only tested.
-- The rows add up to the session's seconds of "fault". They're in the order above, with none twice and
-  none of 0. That `--faults` changes nothing else in the report is only tested.
+- A fault is only charged with seconds that it spoiled at its own station.
+- Each second that a pair lost under "fault" is charged once, and no other second is. It goes to the
+  fault that was opened first, of those that spoiled it at either station.
+- The rows add up to the session's seconds of "fault". They go from most seconds to fewest, and then by
+  station and by fault. No row is repeated or has 0 seconds.
+- That `--faults` changes nothing else in the report is only tested.
 
-**The tests** also cover the printing, and that good files are accepted. They compare the whole report,
-apart from its spacing, with that of a slow model that works out each second on its own. Their made-up
-sessions have up to six stations, uneven parts, observations at once, overlapping faults and missing
-logs. Each is run from both CSV and VEX, with and without `--faults`. The spacing, the exit codes and the
-messages for bad input are tested by examples.
+**The tests** alone check that good files are accepted, and that every observation and table is printed
+correctly. They compare the whole report, apart from its spacing, with that of a slow model that works
+out each second on its own. Their made-up sessions have up to six stations, uneven parts, observations
+at once, overlapping faults and missing logs. Each is run from both CSV and VEX, with and without
+`--faults`. The spacing, the exit codes and the messages for bad input are tested by examples.
 
 **At run time,** indexes and sums that the compiler hasn't proved safe are checked, and one that failed
 would stop the program. So would a second lost under "fault" for which no fault was found.
