@@ -1416,3 +1416,24 @@ test "there's no table of faults that cost nothing" with scenarios {
   logs = [("Ht", ht), ("Yg", yg)]
   expect run_on("s.csv", plan, logs, "--summary --faults") == CommandResult { stdout: report }
 }
+
+const one_minute = """
+  observation,source,start,seconds,stations
+  1,A,2027-01-05T17:00:00Z,60,Ho Ht
+  """
+
+// The entries of a dish that records A throughout, and logs these lines meanwhile.
+fn on_a_with(lines: [Str]) -> Text {
+  """
+    2027-01-05T16:59:50Z track A
+    2027-01-05T16:59:55Z record on
+    {lines.join("\n")}
+    2027-01-05T17:03:20Z record off
+    """
+}
+
+test "a torn line doesn't hide the entry that's written after it" with scenarios {
+  ht = on_a_with(["2027-01-05T17:00:10Z note rebo2027-01-05T17:00:20Z record off"])
+  expect run_on("s.csv", one_minute, [("Ho", on_a_with([])), ("Ht", ht)])
+    == refused("Ht.log:4: the entry has another entry in it, so a line break may be missing")
+}
