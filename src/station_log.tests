@@ -141,3 +141,32 @@ test "a second that counts as idle still shows where the dish aimed" {
   expect state.pointing is :idle
   expect state.also_aimed_at == ["A", "X", "Y", "B"]
 }
+
+// An event of each kind, with free words wherever they're allowed.
+const sample_events: List<Text> = [
+  "turn A",
+  "track A",
+  "idle",
+  "record on",
+  "record off",
+  "fault x at 30°C",
+  "clear x in 2027",
+  "note",
+  "note until 1970-01-01T00:00:09Z",
+]
+
+// One time, in each way that an entry may begin with it.
+const sample_stamps: List<Text> = [
+  "1970-01-01T00:00:02Z", "1970-01-01t00:00:02z", "1970-01-01T00:00:02.000000000000000000000Z",
+  "1970-01-01T02:00:02+02:00", "1969-12-31T19:00:02.0-0500", "1970-01-01T02:00:02+02",
+]
+
+test "an entry that's cut anywhere, with any other written after it, is refused at its line" {
+  before = log_of(["00 fault x"])
+  torn = "1970-01-01T00:00:01Z {each(sample_events)} "
+  next = "{each(sample_stamps)}{each(" ", "\t ")}{each(sample_events)}\n"
+  expect mistake_in(before + next) == "none"
+  for kept in 1..=torn.char_count() {
+    expect read(before + torn.first_chars(kept) + next) fails Mistake { line: 3, .. }
+  }
+}
