@@ -22,6 +22,8 @@
 9. A fault is only charged with seconds that it spoiled at its own station.
 10. Each second that a pair lost under the cause "fault" is charged to just one fault, and no other is.
 11. Apart from the table by fault, the report is the same with `--faults` as without.
+12. A file with one of these slips is refused with its line, and no report is printed:
+    - a log's entry that holds another time, and then the first word of an event
 
 ## Other rules
 - A second in which both dishes recorded the same source, but not the scheduled one, is lost. Time
@@ -69,6 +71,8 @@
   a start with a fraction or with other widths than `2027y005d17h00m00s`. Quotes protect no `;` or `*`.
 - A scan's second `start` or `source` is refused at its own line. A missing one, a missing `endscan` or
   a station listed twice is refused at the `scan` line, and a missing or empty `$SCHED` block at line 1.
+- A time only marks an entry as torn if an entry could begin with it, and it ends its word. So one with
+  a comma after it, with no zone, or with a space for its `T` doesn't.
 - One `clear` ends a fault, however many times it was logged.
 - Which fault was opened first goes by the logs' times, with their fractions. Logging an open fault again
   doesn't make it newer, but opening it after a `clear` does. A tie goes to the earlier line of one log,

@@ -64,6 +64,10 @@ pub fn is_time(text: Str) -> Bool {
   true
 }
 
+pub fn ends_with_time(word: Str) -> Bool {
+  any from in 0..word.size { time.parse(word.bytes[from..]) is not none }
+}
+
 expect read_instant("1970-01-01T02:00:01.25+02:00", 1) == Instant { second: 1, nanos: 250_000_000 }
 expect read_instant("1970-01-01T00:00:01", 7) fails Mistake { line: 7, .. }
 expect read_name("3C\u{1b}273", "source", 7) fails Mistake { line: 7, .. }

@@ -93,7 +93,25 @@ fn read_station(text: Str, line: Int) -> Text {
 
 fn read_entry(text: Str, line: Int) -> Entry {
   words = text.words().list()
+  check_not_torn(words[1..], line)
   Entry { line, at: read_instant(words[0], line), event: read_event(words[1..], line) }
+}
+
+// A logger that restarts partway through a line writes its next entry there, where it could pass
+// for free words.
+fn check_not_torn(words: [Str], line: Int) {
+  for i in 1..words.size {
+    if begins_event(words[i]) and input.ends_with_time(words[i - 1]) {
+      fail Mistake {
+        line,
+        message: "the entry has another entry in it, so a line break may be missing",
+      }
+    }
+  }
+}
+
+fn begins_event(word: Str) -> Bool {
+  word is "turn" | "track" | "idle" | "record" | "fault" | "clear" | "note"
 }
 
 fn read_event(words: [Str], line: Int) -> Event {

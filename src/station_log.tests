@@ -170,3 +170,26 @@ test "an entry that's cut anywhere, with any other written after it, is refused 
     expect read(before + torn.first_chars(kept) + next) fails Mistake { line: 3, .. }
   }
 }
+
+test "other times are allowed in an entry's free words" {
+  stamp = "1970-01-01T00:00:02Z"
+  event = each("note", "fault x", "clear x")
+  words: Text = each(
+    "restart at {stamp}",
+    "{stamp} tracking poorly",
+    "{stamp} Note",
+    "{stamp} we turn",
+    "at {stamp}, turn A",
+    "at 00:00:02Z turn A",
+    "at 1970-01-01T00:00:02 turn A",
+    "at 1970-01-01 00:00:02Z turn A",
+  )
+  expect picture(["00 fault x", "01 {event} {words}", "08 note"])
+    == picture(["00 fault x", "01 {event}", "08 note"])
+}
+
+test "an entry can be commented out, even a torn one" {
+  comment = each("#", " # ", "# 1970-01-01T00:00:01Z note rebo") + "1970-01-01T00:00:02Z fault x"
+  plain = log_of(["00 note", "08 note"])
+  expect read(plain + comment).states == read(plain).states
+}

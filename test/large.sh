@@ -95,3 +95,12 @@ expect_line '^Seconds: 300000000000 scheduled, 299999999999 usable \(99.9%\), 1 
 printf '%s\n' 'station b' '0000-01-01T00:00:00Z fault wind' '9999-12-31T23:59:59Z note' > b.log
 "$PROGRAM" --faults long.csv a.log b.log > out
 expect_line '^  b +wind +300000000000$'
+
+# A word of 6 MB, in which a time seems to start again and again, is quickly searched for one.
+awk 'BEGIN {
+  printf "station b\n2027-01-05T17:00:00Z note "
+  for (n = 0; n < 300000; n++) printf "2027-01-05T17:00:00."
+  print " idle"
+}' > b.log
+"$PROGRAM" long.csv a.log b.log > out
+expect_line '^Seconds: 300000000000 scheduled, 0 usable'
