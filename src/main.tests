@@ -1437,3 +1437,59 @@ test "a torn line doesn't hide the entry that's written after it" with scenarios
   expect run_on("s.csv", one_minute, [("Ho", on_a_with([])), ("Ht", ht)])
     == refused("Ht.log:4: the entry has another entry in it, so a line break may be missing")
 }
+
+test "a comma after a fault's name doesn't make it last for good" with scenarios {
+  plan = """
+    observation,source,start,seconds,stations,notes,more
+    1,A,2027-01-05T17:00:00Z,60,"Ho
+    Ht","low, faint, windy","two
+    lines"
+    """
+  ho = on_a_with([
+    "2027-01-05T17:00:20Z fault receiver: too warm",
+    "2027-01-05T17:00:25Z clear receiver...",
+    "2027-01-05T17:00:40Z fault rx.1, no lock",
+    "2027-01-05T17:00:42Z clear rx.1",
+  ])
+  ht = on_a_with([
+    "2027-01-05T17:00:01Z fault wind",
+    "2027-01-05T17:00:02Z fault wind, gusting",
+    "2027-01-05T17:00:10Z clear wind",
+  ])
+  report = """
+    Observation 1: A at 2027-01-05T17:00:00Z for 60 s
+      Ho/Ht: 44 s usable, 16 s lost
+        17:00:00-17:00:01   1 s  usable
+        17:00:01-17:00:10   9 s  fault at Ht
+        17:00:10-17:00:20  10 s  usable
+        17:00:20-17:00:25   5 s  fault at Ho
+        17:00:25-17:00:40  15 s  usable
+        17:00:40-17:00:42   2 s  fault at Ho
+        17:00:42-17:01:00  18 s  usable
+
+    Seconds by pair
+      pair   scheduled  usable  share  lost  fault
+      Ho/Ht         60      44  73.3%    16     16
+
+    Seconds that pairs lost, by station
+      station  lost  fault
+      Ho          7      7
+      Ht          9      9
+
+    Losses by cause
+      cause  seconds  pairs lost  pairs cut short
+      fault       16           0                1
+
+    Seconds that pairs lost, by fault
+      station  fault     seconds
+      Ht       wind            9
+      Ho       receiver        5
+      Ho       rx.1            2
+
+    Pairs: 1 scheduled, 0 complete, 1 cut short, 0 lost
+    Seconds: 60 scheduled, 44 usable (73.3%), 16 lost
+
+    """
+  expect run_on("s.csv", plan, [("Ho", ho), ("Ht", ht)], "--faults")
+    == CommandResult { stdout: report }
+}

@@ -65,6 +65,11 @@ test "a dish has a fault until every one of them is cleared" {
   ]) == ".!!!!..."
 }
 
+test "a fault that's logged again with a comma is the same fault" {
+  expect picture(["00 note", "01 fault wind", "02 fault wind, gusting", "04 clear wind", "08 note"])
+    == ".!!!...."
+}
+
 test "comments, blank lines, tabs and Windows line endings are read" {
   text = "\u{feff}# from Hobart\r\n\r\nstation\tHo\r\n  1970-01-01T00:00:00Z\tidle \r\n"
   expect read(text).station == "Ho"
