@@ -170,6 +170,12 @@ fn compare_with_model(seed: u64, is_faulty: Bool = false) {
     write_file("plan", sessions.vex_file(rows, seed))
     expect run_command("plan {logs.keys().join(" ")}") == outcome
     expect run_command("--faults plan {logs.keys().join(" ")}") == by_fault
+
+    for name, log in logs {
+      write_file(name, sessions.log_file(name, sessions.punctuated(log, seed)))
+    }
+
+    expect run_command("--faults plan {logs.keys().join(" ")}") == by_fault
   })
 }
 

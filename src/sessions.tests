@@ -5,6 +5,7 @@ import ./model { Line, Scan }
 const stations: List<Text> = ["Ho", "Ht", "Kk", "Ny", "Wz", "Yg"]
 const sources: List<Text> = ["A", "B", "C"]
 const spacings: List<Text> = [" ", "\t", "\n", "\r\n\r\n", "* source = X; endscan;\n"]
+const marks: List<Text> = [",", ";", ":", "."]
 
 pub data MadeUp {
   rows: List<Scan>,             // They're shuffled, and so are their stations.
@@ -193,6 +194,17 @@ pub fn vex_file(scans: [Scan], seed: u64) -> Text {
   }
 
   text
+}
+
+// The same log, with up to three marks of punctuation after each fault's name.
+pub fn punctuated(log: [Line], seed: u64) -> List<Line> {
+  var rng = random.new(seed), lines = copy log
+  for edit line in lines {
+    if line.verb is not "fault" | "clear" { continue }
+    for _ in 0..rng.below(4) { line.word.add(marks[rng.below(marks.size)]) }
+  }
+
+  lines
 }
 
 pub fn log_file(station: Str, log: [Line]) -> Text {

@@ -115,6 +115,15 @@ fn begins_event(word: Str) -> Bool {
 }
 
 fn read_event(words: [Str], line: Int) -> Event {
+  // A fault has the same name, whatever punctuation follows it.
+  claim if succeeds and words is ["fault", word, ..] {
+    result is :fault(name) and names_fault(word, name)
+  }
+
+  claim if succeeds and words is ["clear", word, ..] {
+    result is :clear(name) and names_fault(word, name)
+  }
+
   match words {
     ["turn", source] => :turn(read_name(source, "source", line))
     ["track", source] => :track(read_name(source, "source", line))

@@ -17,6 +17,16 @@ spec fn is_reading_of(lines: [Str], station: Text, entries: [Entry]) -> Bool {
 
 spec fn has_content(line: Str) -> Bool { line.trim().size > 0 and line.trim()[0] != '#' }
 
+// Whether a word is a fault's name and then only punctuation, which the name doesn't end with.
+spec fn names_fault(word: Str, name: Str) -> Bool {
+  name.size > 0
+    and word.starts_with(name)
+    and not is_punctuation(name[name.size - 1])
+    and every i in name.size..word.size { is_punctuation(word[i]) }
+}
+
+spec fn is_punctuation(byte: u8) -> Bool { byte is ',' | ';' | ':' | '.' }
+
 // Whether the dish was tracking the source and recording with no fault, for all of a second.
 pub spec fn shows_observing(entries: [Entry], source: Text, second: Second) -> Bool {
   before = by_start_of(entries, second)
