@@ -24,6 +24,7 @@
 11. Apart from the table by fault, the report is the same with `--faults` as without.
 12. A file with one of these slips is refused with its line, and no report is printed:
     - a log's entry that holds another time, and then the first word of an event
+13. Adding `,`, `;`, `:` or `.` to the end of a fault's name never changes the report.
 
 ## Other rules
 - A second in which both dishes recorded the same source, but not the scheduled one, is lost. Time
@@ -49,7 +50,8 @@
   to its next source in such a second has ended its stay and its count of lateness.
 - Nothing carries over a gap of more than 600 s between a station's observations. A dish that's still on
   the earlier source after such a gap is "late", and not "off source".
-- Names are single words, and are compared exactly, so `Ht` and `HT` differ.
+- Names are single words, and are compared exactly, so `Ht` and `HT` differ. Only a fault's loses the
+  punctuation at its end.
 - An observation starts on a whole second, and each station has its own part of it. In the rules for
   causes and delays, an observation's start, end and seconds are those of the station's part.
 - Two stations whose parts share no second aren't a pair. A station with no partner in an observation

@@ -130,8 +130,8 @@ fn read_event(words: [Str], line: Int) -> Event {
     ["idle"] => :idle
     ["record", "on"] => :record_on
     ["record", "off"] => :record_off
-    ["fault", name, ..] => :fault(read_name(name, "fault", line))
-    ["clear", name, ..] => :clear(read_name(name, "fault", line))
+    ["fault", name, ..] => :fault(read_fault_name(name, line))
+    ["clear", name, ..] => :clear(read_fault_name(name, line))
     ["note", ..] => :note
     else => fail Mistake {
       line,
@@ -139,6 +139,12 @@ fn read_event(words: [Str], line: Int) -> Event {
         + "clear NAME or note after the time",
     }
   }
+}
+
+const punctuation = ascii_set(",;:.")
+
+fn read_fault_name(word: Str, line: Int) -> Text {
+  read_name(word.trim_end_chars(punctuation), "fault", line)
 }
 
 // The station at one instant, as its log is replayed.

@@ -70,6 +70,22 @@ test "a fault that's logged again with a comma is the same fault" {
     == ".!!!...."
 }
 
+test "a fault's name has to be more than punctuation" {
+  entry = "01 {each("fault", "clear")} {each(",", ";", ":", ".", ".,:;")} wind"
+  expect mistake_in(log_of([entry])) == "2: the fault has no name"
+}
+
+test "the rest of a fault's name is compared exactly" {
+  name = each("Wind", "wind!", "wind-", "wind…", ".wind", "wi.nd", "wind,gusting")
+  expect mistake_in(log_of(["01 fault wind", "02 clear {name}."]))
+    == "3: there's no open fault {name} to clear"
+}
+
+test "a source or a station keeps its punctuation" {
+  expect picture(["00 record on", "00 track A.", "04 track A", "08 note"]) == "oooo####"
+  expect read("station Ht.").station == "Ht."
+}
+
 test "comments, blank lines, tabs and Windows line endings are read" {
   text = "\u{feff}# from Hobart\r\n\r\nstation\tHo\r\n  1970-01-01T00:00:00Z\tidle \r\n"
   expect read(text).station == "Ho"
