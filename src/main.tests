@@ -1499,3 +1499,26 @@ test "a comma after a fault's name doesn't make it last for good" with scenarios
   expect run_on("s.csv", plan, [("Ho", ho), ("Ht", ht)], "--faults")
     == CommandResult { stdout: report }
 }
+
+const two_scans = """
+  VEX_rev = 1.5;
+  $SCHED;
+  scan 1;
+    start = 2027y005d17h00m00s; mode = SX; source = A;
+    station = Ho : 0 sec : 60 sec : 0 ft : 1A : &n : 1;
+    station = Ht : 0 sec : 60 sec : 0 ft : 1A : &n : 1;
+  endscan;
+  scan 2;
+    start = 2027y005d17h02m00s; mode = SX; source = A;
+    station = Ho : 0 sec : 60 sec : 0 ft : 1A : &n : 1;
+    station = Ht : 0 sec : 60 sec : 0 ft : 1A : &n : 1;
+  endscan;
+  """
+
+test "a stray $ line doesn't drop the scans after it" with scenarios {
+  (stray, line) = each(("$ second half\nscan 2;", 9), ("$SHED;  scan 2 ;", 8))
+  expect run_on("s.vex", two_scans.replace("scan 2;", stray), [("Ho", on_a), ("Ht", on_a)])
+    == refused(
+      "s.vex:{line}: the scan is outside the $SCHED block, which ends at the next '$' line"
+    )
+}
