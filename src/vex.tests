@@ -132,3 +132,26 @@ test "a mistake of the whole scan is refused at its first line" {
   expect mistake_in(good_scan + good_scan.replace("scan a", "scan b")) == "9: Ht is still in a then"
   expect mistake_in("") == "1: the schedule has no observations"
 }
+
+test "no scan vanishes, wherever the $SCHED block begins and ends" {
+  space = each("", " \t")
+  scan = good_scan
+    .replace("scan a;", "{space}scan {space}a{space};")
+    .replace(";\n", each(";\n", "; * note\r\n"))
+    .replace("endscan;\n", each("endscan;\n", "endscan;"))
+  block = List
+    .filled_by(3, n => scan.replace("a{space};", "{n}{space};").replace("17h", "1{n}h"))
+    .join("")
+  expect observations_in(block).size == 3
+
+  lines = block.lines()
+  stray = each("$", " $ second half", "$SHED;", "$FREQ;")
+  for to in 0..=lines.size {
+    for from in 0..=to {
+      moved =
+        ["VEX_rev = 1.5;"] + lines[..from] + ["$SCHED;"] + lines[from..to] + [stray] + lines[to..]
+      plan = schedule.read(moved.join("\n")) catch Mistake(_) { continue }
+      expect plan.observations.map(observation => observation.name) == ["0", "1", "2"]
+    }
+  }
+}
