@@ -24,6 +24,7 @@
 11. Apart from the table by fault, the report is the same with `--faults` as without.
 12. A file with one of these slips is refused with its line, and no report is printed:
     - a log's entry that holds another time, and then the first word of an event
+    - a `scan NAME;` outside the `$SCHED` block
 13. Adding `,`, `;`, `:` or `.` to the end of a fault's name never changes the report.
 
 ## Other rules
@@ -73,6 +74,8 @@
   a start with a fraction or with other widths than `2027y005d17h00m00s`. Quotes protect no `;` or `*`.
 - A scan's second `start` or `source` is refused at its own line. A missing one, a missing `endscan` or
   a station listed twice is refused at the `scan` line, and a missing or empty `$SCHED` block at line 1.
+- A missing or second `$SCHED` block is reported ahead of any scan outside the block, and such a scan
+  ahead of an empty block. Text with an `=`, such as `scan =2;`, isn't a scan.
 - A time only marks an entry as torn if an entry could begin with it, and it ends its word. So one with
   a comma after it, with no zone, or with a space for its `T` doesn't.
 - One `clear` ends a fault, however many times it was logged.

@@ -37,6 +37,31 @@ test "only the $SCHED block is read" {
   expect statements_in("{other}$SCHED;\na;\n* $FREQ;\nb = $c;\n{other}") == ["5: a", "7: b = $c"]
 }
 
+test "a scan outside the block is refused at its line, however it's spaced" {
+  space = each(" ", "\t ", "\u{a0}")
+  scan = each("", ";", "a = 1;", "$SHED;") + each("scan 2;", " scan 2 ; b * c").replace(" ", space)
+  expect statements_in("$FREQ;\n{scan}\n$SCHED;\na;") fails Mistake { line: 2, .. }
+  expect statements_in("$SCHED;\na;\n$FREQ;\n{scan}\n{scan}") fails Mistake { line: 4, .. }
+}
+
+test "other talk of scans is ignored there" {
+  text = each(
+    "* scan 2;",
+    "a; * dropped; scan 2;",
+    "scan 2 * ;",
+    "scan 2",
+    "scan;",
+    "scan the sky;",
+    "a scan test;",
+    "note = scan 2;",
+    "scan =2;",
+    "scans 2;",
+    "Scan 2;",
+    "endscan;",
+  )
+  expect statements_in("{text}\n$SCHED;\na;\n$EXPER;\n{text}") == ["3: a"]
+}
+
 test "a missing or second block is refused" {
   expect statements_in("VEX_rev = 1.5; $SCHED;\na;") fails Mistake {
     line: 1,
