@@ -1522,3 +1522,19 @@ test "a stray $ line doesn't drop the scans after it" with scenarios {
       "s.vex:{line}: the scan is outside the $SCHED block, which ends at the next '$' line"
     )
 }
+
+test "two stray quotes don't hide a row" with scenarios {
+  plan = each(
+    """
+      observation,source,start,seconds,stations
+      1,A,2027-01-05T17:00:00Z,60,"Ht Yg
+      2,A,2027-01-05T17:02:00Z,60,Ht Ho"
+      """,
+    """
+      observation,source,start,seconds,stations,notes
+      1,A,2027-01-05T17:00:00Z,60,Ho Ht,"\r2,A,2027-01-05T17:02:00,60,Ho Ht,"
+      """,
+  )
+  expect run_on("s.csv", plan, [("Ho", on_a), ("Ht", on_a), ("Yg", on_a)])
+    == refused("s.csv:2: a cell has both a comma and a line break, so its quotes may hide a row")
+}
