@@ -117,6 +117,33 @@ test "no two stray quotes hide a row, wherever they are" {
   expect mistake_in_file(text).starts_with("{opens + 1}: ")
 }
 
+const line_breaks: List<Text> = [
+  "\n",
+  "\r\n",
+  "\r",
+  "\u{b}",
+  "\u{c}",
+  "\u{85}",
+  "\u{2028}",
+  "\u{2029}",
+]
+
+test "nor do they in any column, whatever else is wrong with the row or the break before it" {
+  var rows =
+    with_cells(5, ["note", "", ""]).lines().map(line => line.split(',').map(cell => copy cell))
+  opens = each(0..2)
+  column = each(0..6)
+  rows[opens][column].insert(0, `"`)
+  edit hidden = rows[opens + 1]
+  hidden[2].add(each("", "?"))  // Its start may be mistyped.
+  hidden[column].add(`"`)
+  if each(false, true) { _ = hidden.remove((column + 1) % 6) }  // It may be a cell short.
+
+  lines = rows.map(cells => cells.join(","))
+  text = lines[..opens + 1].join("\n") + each(line_breaks) + lines[opens + 1..].join("\n")
+  expect mistake_in_file(text).starts_with("{opens + 1}: ")
+}
+
 test "a note may have several lines, with commas and times" {
   note = "\"wind, rain, hail, fog,\nstowed at 2027-01-05T17:00:00Z, then cold, then dark\""
   expect read(with_cells(each(0..=5), ["note", note, "", note])).observations.size == 3
