@@ -25,6 +25,7 @@
 12. A file with one of these slips is refused with its line, and no report is printed:
     - a log's entry that holds another time, and then the first word of an event
     - a `scan NAME;` outside the `$SCHED` block
+    - a CSV cell with both a comma and a line break
 13. Adding `,`, `;`, `:` or `.` to the end of a fault's name never changes the report.
 
 ## Other rules
@@ -66,8 +67,8 @@
   even a comment.
 - So are a schedule with no observations, two observations with one name, an observation with no
   pair or with a station listed twice, and a station that's booked for two observations at once.
-- So is a quoted cell that has swallowed a row, as two ditto marks would: one with a line break, five or
-  more commas, and a time that stands alone among them. Other cells may have several lines.
+- A line break of any kind is an LF, a CR, a vertical tab, a form feed, U+0085, U+2028 or U+2029. Only
+  LF counts toward a line's number.
 - `VEX_rev` and `$SCHED` are whole words, which end at a space, `;`, `=` or `*`. So a CSV schedule that
   begins `VEX_revision,` or `VEX_rev,` is still CSV. VEX's keywords are compared exactly.
 - In VEX these are refused too: an empty statement (`;;`), a source with a `:`, `60sec` or `60.0 sec`, and

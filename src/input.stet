@@ -14,14 +14,16 @@ pub fn decode(bytes: [u8]) -> Text {
 
 // Otherwise what follows such a break would pass for part of a note or a comment.
 pub fn check_no_breaks(text: Str, line: Int) {
-  if text.chars.any(is_line_break) {
+  if has_line_break(text) {
     fail Mistake { line, message: "the line has a break in it that isn't LF or CR LF" }
   }
 }
 
-// The characters besides LF at which an editor or a terminal may start a new line.
+pub fn has_line_break(text: Str) -> Bool { text.chars.any(is_line_break) }
+
+// The characters at which an editor or a terminal may start a new line.
 fn is_line_break(char: Char) -> Bool {
-  char is '\r' | '\u{b}' | '\u{c}' | '\u{85}' | '\u{2028}' | '\u{2029}'
+  char is '\n' | '\r' | '\u{b}' | '\u{c}' | '\u{85}' | '\u{2028}' | '\u{2029}'
 }
 
 // The name of a station, a source, an observation or a fault. It's one word, and safe to print.
@@ -57,11 +59,6 @@ pub fn read_instant(text: Str, line: Int) -> Instant {
   (second, nanos) = stamp.to_parts()
   is_leap = text[17..19] == "60"
   Instant { second, nanos: if is_leap { nanos - nanos_per_second } else { nanos } }
-}
-
-pub fn is_time(text: Str) -> Bool {
-  _ = time.Timestamp.parse(text) catch _ { return false }
-  true
 }
 
 pub fn ends_with_time(word: Str) -> Bool {

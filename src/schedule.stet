@@ -166,6 +166,7 @@ fn read_rows(text: Str) -> List<Row> {
 // Spreadsheets export a blank line as a row of empty cells, so those are passed over too.
 fn next_row(edit reader: csv.Reader) -> Bool {
   while reader.next() {
+    check_quotes(reader.row, reader.line)
     if reader.row.any(text => not text.trim().is_empty()) { return true }
   }
 
@@ -174,7 +175,6 @@ fn next_row(edit reader: csv.Reader) -> Bool {
 
 fn read_header(edit reader: csv.Reader) -> List<Text> {
   line = if next_row(edit reader) { reader.line } else { 1 }  // A blank file leaves no headings.
-  check_quotes(reader.row, line)
   headings = reader.row.map(heading => heading.trim().lower_ascii())
   for column in columns {
     count = headings.count(heading => heading == column)
@@ -188,18 +188,15 @@ fn read_header(edit reader: csv.Reader) -> List<Text> {
   headings
 }
 
-// Two stray quotes, such as ditto marks, make one cell of the rows between them.
+// Two stray quotes, such as ditto marks, make one cell of the rows between them. An honest note
+// that looks like that is refused too, since a hidden row may be too damaged to tell from one.
 fn check_quotes(cells: [Text], line: Int) {
-  if cells.any(text => holds_row(text)) {
-    fail Mistake { line, message: "a quote runs on into another row" }
+  if cells.any(text => text.has(',') and input.has_line_break(text)) {
+    fail Mistake {
+      line,
+      message: "a cell has both a comma and a line break, so its quotes may hide a row",
+    }
   }
-}
-
-// A real note may have several lines too, so this looks for a row's commas, with a time among them.
-fn holds_row(text: Str) -> Bool {
-  text.has('\n')
-    and text.count(",") >= columns.size
-    and text.lines().any(line => line.split(',').any(part => input.is_time(part.trim())))
 }
 
 fn cell(headings: [Text], cells: [Text], column: Str) -> Str {
@@ -208,7 +205,6 @@ fn cell(headings: [Text], cells: [Text], column: Str) -> Str {
 
 fn read_row(headings: [Text], cells: [Text], line: Size) -> Draft {
   if cells.size != headings.size { fail csv.ParseError { line, kind: :wrong_cell_count } }
-  check_quotes(cells, line)
   name = read_name(cell(headings, cells, "observation"), "observation", line)
   source = read_name(cell(headings, cells, "source"), "source", line)
   start = read_start(cell(headings, cells, "start"), line)

@@ -91,7 +91,10 @@ test "ditto marks don't make an observation vanish" {
     b,X,2027-01-05T17:01:00Z,60,Ht Wz,"
     c,X,2027-01-05T17:02:00Z,60,Ht Wz,"
     """
-  expect read(text) fails Mistake { line: 3, message: "a quote runs on into another row" }
+  expect read(text) fails Mistake {
+    line: 3,
+    message: "a cell has both a comma and a line break, so its quotes may hide a row",
+  }
 }
 
 // A schedule of three observations. `extra` has more cells for the header and each row, which go in
@@ -144,9 +147,19 @@ test "nor do they in any column, whatever else is wrong with the row or the brea
   expect mistake_in_file(text).starts_with("{opens + 1}: ")
 }
 
-test "a note may have several lines, with commas and times" {
-  note = "\"wind, rain, hail, fog,\nstowed at 2027-01-05T17:00:00Z, then cold, then dark\""
-  expect read(with_cells(each(0..=5), ["note", note, "", note])).observations.size == 3
+test "a note may have several lines, or commas and times" {
+  words = "\"wind, rain, hail, fog,2027-01-05T17:00:00Z, then cold, then dark\""
+  note = words.replace(",", each(line_breaks + [","]))
+  expect read(with_cells(each(0..=5), [note, note, "", note])).observations.size == 3
+}
+
+test "a cell with both a comma and a line break is refused where its row begins" {
+  var notes: List<Text> = ["note", "\"two\nlines\"", ""]
+  (row, line) = each((0, 1), (1, 2), (2, 4))
+  notes[row] =
+    each(`"wind,|rain"`, `",|"`, `"|,"`, `"a|b","a cell, too|many"`).replace("|", each(line_breaks))
+  expect mistake_in_file(with_cells(each(0..=5), notes))
+    == "{line}: a cell has both a comma and a line break, so its quotes may hide a row"
 }
 
 test "two columns of notes may have one heading" {
