@@ -1538,3 +1538,9 @@ test "two stray quotes don't hide a row" with scenarios {
   expect run_on("s.csv", plan, [("Ho", on_a), ("Ht", on_a), ("Yg", on_a)])
     == refused("s.csv:2: a cell has both a comma and a line break, so its quotes may hide a row")
 }
+
+test "a missing ; doesn't hide a station that lacks its = too" with scenarios {
+  plan = two_scans.replace_first("endscan;", "  mode=SX\n  station Yg:0 sec:60 sec;\nendscan;")
+  expect run_on("s.vex", plan, [("Ho", on_a), ("Ht", on_a)])
+    == refused("s.vex:7: the statement runs on into 'station', so a ';' may be missing")
+}
