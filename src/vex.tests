@@ -155,3 +155,20 @@ test "no scan vanishes, wherever the $SCHED block begins and ends" {
     }
   }
 }
+
+test "no statement swallows the station after it, whatever stands for its ; and the station's =" {
+  statement = each(
+    "start = 2027y005d17h00m00s",
+    "source = X",
+    "mode=SX",
+    "mode =",
+    "intent = : A\n: True",
+    "data_transfer = Ht : in2net",
+    "station = Ho : 0 sec : 60 sec",
+    "station = Ho : 0 sec : 60 sec :",
+    "station = Ho : 0 sec : 60 sec\n: 0 ft : 1A : &n : 1",
+  )
+  gaps = [" ", "\t", "\u{a0}", "\n", "\r\n\r\n", "* note;\n", ":", "="]
+  joined = "{statement}{each(gaps)}station{each(gaps)}Yg:0 sec:60 sec;"
+  expect mistake_with("scan a;", "scan a;\n{joined}").starts_with("4: ")
+}
