@@ -26,6 +26,7 @@
     - a log's entry that holds another time, and then the first word of an event
     - a `scan NAME;` outside the `$SCHED` block
     - a CSV cell with both a comma and a line break
+    - the word `station` in a scan's ignored text
 13. Adding `,`, `;`, `:` or `.` to the end of a fault's name never changes the report.
 
 ## Other rules
@@ -77,6 +78,8 @@
   a station listed twice is refused at the `scan` line, and a missing or empty `$SCHED` block at line 1.
 - A missing or second `$SCHED` block is reported ahead of any scan outside the block, and such a scan
   ahead of an empty block. Text with an `=`, such as `scan =2;`, isn't a scan.
+- In looking for a stray scan or a hidden `station`, any Unicode space is a space, even a no-break one.
+  A comment's start is the line's edge.
 - A time only marks an entry as torn if an entry could begin with it, and it ends its word. So one with
   a comma after it, with no zone, or with a space for its `T` doesn't.
 - One `clear` ends a fault, however many times it was logged.

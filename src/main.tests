@@ -1544,3 +1544,41 @@ test "a missing ; doesn't hide a station that lacks its = too" with scenarios {
   expect run_on("s.vex", plan, [("Ho", on_a), ("Ht", on_a)])
     == refused("s.vex:7: the statement runs on into 'station', so a ';' may be missing")
 }
+
+test "text that only looks like a hidden entry, scan or station is ignored" with scenarios {
+  plan = """
+    {two_scans.replace("mode = SX;", "mode = two_station; * no station Yg\n ")}
+    $EXPER;
+      def R1; exper_description = a scan test; enddef;
+    * dropped; scan 3;
+    """
+  ho = on_a_with(["# 2027-01-05T17:00:20Z record off"])
+  ht = on_a_with([
+    "2027-01-05T17:00:10Z note restart at 2027-01-05T18:00:00Z",
+    "2027-01-05T17:00:30Z fault wind until 2027-01-05T17:00:34Z tracking poorly",
+    "2027-01-05T17:00:34Z clear wind",
+  ])
+  report = """
+    Seconds by pair
+      pair   scheduled  usable  share  lost  fault
+      Ho/Ht        120     116  96.6%     4      4
+
+    Seconds that pairs lost, by station
+      station  lost  fault
+      Ht          4      4
+
+    Losses by cause
+      cause  seconds  pairs lost  pairs cut short
+      fault        4           0                1
+
+    Seconds that pairs lost, by fault
+      station  fault  seconds
+      Ht       wind         4
+
+    Pairs: 2 scheduled, 1 complete, 1 cut short, 0 lost
+    Seconds: 120 scheduled, 116 usable (96.6%), 4 lost
+
+    """
+  expect run_on("s.vex", plan, [("Ho", ho), ("Ht", ht)], "--summary --faults")
+    == CommandResult { stdout: report }
+}

@@ -1,5 +1,6 @@
 // Reads the scans of a VEX schedule.
 import time
+import unicode
 import ./draft { Draft, DraftPart, Offsets }
 import ./input { Mistake, read_instant, read_name }
 import ./seconds { Second }
@@ -55,11 +56,19 @@ fn Scan.add(edit self, key: Str, value: Str?, line: Int) {
       message: "the scan already has a '{key}'",
     }
     ("station", some(text)) => @parts.push(read_part(text, line))
-    ("mode" | "intent" | "data_transfer", some(_)) => {}
+    ("mode" | "intent" | "data_transfer", some(text)) => check_ignored(text.split(':').list(), line)
     else => fail Mistake {
       line,
       message: "expected 'endscan;', or start, source, station, mode, intent or data_transfer with '='",
     }
+  }
+}
+
+// A missing `;` leaves no second `=` if the station after it lacks its own.
+fn check_ignored(fields: [Str], line: Int) {
+  // The search comes first because splitting every field into words is slower.
+  if fields.any(field => field.contains("station") and unicode.words(field).has("station")) {
+    fail Mistake { line, message: "the statement runs on into 'station', so a ';' may be missing" }
   }
 }
 
@@ -99,11 +108,13 @@ fn read_source(text: Str, line: Int) -> Text {
 }
 
 fn read_part(text: Str, line: Int) -> DraftPart {
-  [station, from, to, ..] = text.split(':').list() else fail Mistake {
+  fields = text.split(':').list()
+  [station, from, to, ..] = fields else fail Mistake {
     line,
     message: "expected a station and its part, like 'Ht : 10 sec : 60 sec'",
   }
 
+  check_ignored(fields[3..], line)
   DraftPart {
     station: read_name(station.trim(), "station", line),
     offsets: Offsets.of(read_seconds(from, line), read_seconds(to, line), line),

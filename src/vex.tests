@@ -172,3 +172,31 @@ test "no statement swallows the station after it, whatever stands for its ; and 
   joined = "{statement}{each(gaps)}station{each(gaps)}Yg:0 sec:60 sec;"
   expect mistake_with("scan a;", "scan a;\n{joined}").starts_with("4: ")
 }
+
+fn scan_that_ignores(text: Str) -> Text {
+  before = each("; mode=", "; intent=", "; data_transfer=", ":")
+  good_scan.replace("40 sec;", "40 sec{before}{text};")
+}
+
+test "ignored text can't have station as a word" {
+  text = each("station", "a station", "a:station:b", "a\nstation\n")
+  expect mistake_in(scan_that_ignores(text))
+    == "7: the statement runs on into 'station', so a ';' may be missing"
+}
+
+test "it may be part of a word there, or in a comment" {
+  text = each(
+    "two_station",
+    "stations",
+    "Station",
+    "station-1",
+    "&station",
+    "a station, b",
+    "a * station Yg\n",
+  )
+  expect observations_in(scan_that_ignores(text)) == observations_in(good_scan)
+}
+
+test "a source or a station may be called station" {
+  expect mistake_with(each("X", "Wz"), "station") == "none"
+}
