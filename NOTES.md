@@ -1,10 +1,7 @@
 # Notes
 
 ## Open questions
-1. **Which fault gets a second that several spoiled, at one station or at both of a pair?** The ticket
-   for `--faults` doesn't say. Charging each would count the second twice, against rules 2 and 3, so we
-   charge only the one that was opened first. A fault that lies wholly within an older one then has no
-   row, and mending the older one wouldn't win those seconds back.
+None.
 
 ## Rules that must always hold
 1. A second is usable only when both dishes were tracking the observation's source and recording,

@@ -25,6 +25,8 @@ with 2 for a wrong command line, a file that can't be read or a report that can'
 pipe ends it quietly with 141.
 
 ## The files
+Every file has to be UTF-8.
+
 The **schedule** is CSV or VEX. It gives each station a *part* of an observation: `10-60` runs from
 10 s after the start until 60 s after it. Both numbers are whole, the first at least 0 and the second
 greater.
@@ -38,14 +40,14 @@ greater.
 
 In **CSV**, `seconds` has one part for all stations, or one for each in the row's order, and `40` means
 `0-40`. Rows and columns may be in any order, and other columns are ignored. A row of empty cells, such
-as `,,,,`, is a blank line.
+as `,,,,`, is a blank line. A `#` starts no comment, so a row that begins with one still counts.
 
     observation,source,start,seconds,stations
     001,0537-441,2027-01-05T17:00:00Z,10-60 60 40,Yg Ht Ho
     002,OJ287,2027-01-05T17:02:00Z,30,Ht Yg
 
-A schedule whose first non-blank text is `VEX_rev` is **VEX**, whatever its name. This one says the
-same, and gives the same report:
+A schedule whose first non-blank text is `VEX_rev` is **VEX**, whatever its name. No text may come
+before that, not even a comment. This one says the same, and gives the same report:
 
     VEX_rev = 1.5;
     $SCHED;
@@ -82,6 +84,44 @@ a comment.
 Times are RFC 3339, with `Z` or an offset such as `+02:00`, and a log's may have fractions. The
 report is in UTC. A dish starts idle, not recording and with no fault. **A log covers only the time
 from its first entry to its last,** so end it with a `note` if the last real entry is too early.
+
+- **Between two entries a dish's state is unchanged,** however long the silence. If the logger died while
+  the dish was recording, it counts as recording until an entry says otherwise.
+- **One `clear` ends a fault,** however often it was logged, so two troubles need two names. After
+  `fault receiver warm` and `fault receiver unlocked`, `clear receiver warm` ends both.
+
+### Slips
+Five rules keep a slip in a file from silently changing the report. A refusal gives the file and line,
+and no report is printed.
+
+1. **A torn log line,** such as `… note rebo2027-01-05T17:00:20Z record off`. An entry is refused if it
+   holds another time, even one joined to the word before it, and the next word is `turn`, `track`,
+   `idle`, `record`, `fault`, `clear` or `note`. Other times in its free words are allowed. Comments
+   aren't checked, so an entry can be commented out.
+
+   It misses an entry that's written after a torn comment, and one whose own time or first word is damaged.
+2. **Punctuation after a fault's name,** as in `fault wind, gusting`. In `fault` and `clear`, any run of
+   `,`, `;`, `:` or `.` at a name's end isn't part of it, and a name with nothing else is refused.
+
+   Otherwise names are compared exactly, so `clear wind` leaves `Wind`, `wind!` and `wind,gusting` open.
+3. **A scan outside `$SCHED`,** as after a stray `$ second half` or `$SHED;`. Outside the block, a line is
+   refused if it has `scan NAME;` at its start or after a `;`, with any spacing, unless that's in a
+   comment. Other text there is ignored.
+
+   It misses a `scan NAME;` that's misspelled, is split over lines, lacks its `;`, or follows other text
+   on its line with no `;` between them.
+4. **Two stray quotes in CSV,** such as ditto marks, which make one cell of the rows between them. Any
+   cell that has both a comma and a line break of any kind is refused, in the header too, with the line
+   where its row begins. That includes an honest note, which may have commas or line breaks but not both.
+
+   It misses quotes that enclose no comma, or two rows that have lost the line break between them too.
+5. **A missing `;` before a VEX station.** A scan's statement is refused, with the line where it begins,
+   if it has a second `=`, or if its ignored text has `station` as a word, with only a space, a line's
+   edge, `:`, `=` or `;` on each side. That text is the value of `mode`, `intent` or `data_transfer`, and a
+   station's further fields, but not a comment.
+
+   It misses a station that lacks its `=`, if the word is also misspelled or joined to another, as in
+   `Station Yg` or `stationYg`.
 
 ## Causes
 A second is usable if, for all of it, both dishes tracked the observation's source and recorded with
@@ -146,6 +186,8 @@ cost it the most.
   until the log ends.
 - **If several faults spoil a pair's second,** at one station or at both, only the one that was opened
   first is charged. So the rows add up to the seconds of "fault" in "Losses by cause".
+- **That can hide a fault.** If Ho has `wind` throughout, and its only partner opens `receiver` a second
+  later, `receiver` has no row. Yet those seconds would have been lost without the wind too.
 
 ## What's proved, and what's tested
 The proofs start from the schedule's rows or scans and the logs' lines, and end at the numbers that are
@@ -156,7 +198,9 @@ fault on to be printed.
 **Logs**
 - No line is skipped: apart from blank lines and comments, one names the station, and each of the
   others becomes an entry. Lines end at LF or CR LF. Refusing other line breaks is only tested, and so
-  are reading a line's time and words, and placing a leap second.
+  are refusing a torn line, reading a line's time and words, and placing a leap second.
+- The name that's read for a `fault` or a `clear` is the word after it, without the `,`, `;`, `:` and `.`
+  at its end, and is never empty. That adding those leaves the whole report the same is only tested.
 - A dish's state in each second is the one that its log's entries give it. It counts as observing just
   when they show it tracking the source and recording without a fault for all of that second, and
   never before the first entry or after the last.
@@ -170,8 +214,7 @@ fault on to be printed.
 - Each station keeps the part that was read for it, and an observation ends when its latest part does.
 - Every observation has a pair, and none that has one is refused for lacking it.
 - Reading the text of CSV and VEX is only tested, as is getting the same report from both. So are the
-  checks for stray quotes or a missing `;` that would hide a row or a station. They can miss one that
-  has another mistake too.
+  checks for [slips](#slips) that would hide a row, a scan or a station.
 
 **Pairs**
 - Every two stations whose parts share a second are worked out as a pair exactly once, and no others are.
@@ -213,7 +256,8 @@ fault on to be printed.
 correctly. They compare the whole report, apart from its spacing, with that of a slow model that works
 out each second on its own. Their made-up sessions have up to six stations, uneven parts, observations
 at once, overlapping faults and missing logs. Each is run from both CSV and VEX, with and without
-`--faults`. The spacing, the exit codes and the messages for bad input are tested by examples.
+`--faults`, and again with punctuation after its faults' names. The spacing, the exit codes and the
+messages for bad input are tested by examples.
 
 **At run time,** indexes and sums that the compiler hasn't proved safe are checked, and one that failed
 would stop the program. So would a second lost under "fault" for which no fault was found.
