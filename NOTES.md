@@ -79,7 +79,6 @@ None.
   A comment's start is the line's edge.
 - A time only marks an entry as torn if an entry could begin with it, and it ends its word. So one with
   a comma after it, with no zone, or with a space for its `T` doesn't.
-- One `clear` ends a fault, however many times it was logged.
 - Which fault was opened first goes by the logs' times, with their fractions. Logging an open fault again
   doesn't make it newer, but opening it after a `clear` does. A tie goes to the earlier line of one log,
   and between two stations to the one that's first in the pair's name.
