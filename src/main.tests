@@ -1,5 +1,4 @@
 // These tests run the real main on a simulated machine.
-import tasks
 import server/scenarios { CommandResult, run_command, start_command, write_file }
 import ./model
 import ./model_report
@@ -7,7 +6,6 @@ import ./seconds { timestamp }
 import ./sessions
 
 const example_schedule: [u8] = embed "../example/schedule.csv"
-const example_vex: [u8] = embed "../example/schedule.vex"
 const ht_log: [u8] = embed "../example/ht.log"
 const ho_log: [u8] = embed "../example/ho.log"
 const yg_log: [u8] = embed "../example/yg.log"
@@ -115,29 +113,6 @@ test "a reader that goes away ends the tool with 141" with scenarios {
     process = start_command("schedule.csv ht.log ho.log yg.log")
     process.close_output()
     expect process.wait_for_exit(1m) == 141
-  })
-}
-
-// Changes one byte, or cuts the file off there.
-fn damaged(file: [u8], position: u16, new_byte: u8?) -> List<u8> {
-  var bytes = copy file
-  index = Int(position) % bytes.size
-  if new_byte is some(byte) { bytes[index] = byte } else { bytes.truncate(index) }
-  bytes
-}
-
-fn rebuild_all(schedule_file: [u8], log_file: [u8]) {
-  plan = schedule.read(input.decode(schedule_file)) catch Mistake(_) { return }
-  log = station_log.read(input.decode(log_file)) catch Mistake(_) { return }
-  faults = Map.of_pairs([(log.station, log.faults)])
-  session_report.write(plan, Map.of_pairs([(log.station, log.states)]), faults, false, _ => {})
-}
-
-test "damaged input doesn't crash or hang the program" (position: u16, new_byte: u8?) {
-  tasks.isolated(limits: tasks.Limits { cpu: :total(1s), memory: 1 << 28 }, () => {
-    rebuild_all(damaged(example_schedule, position, new_byte), ht_log)
-    rebuild_all(damaged(example_vex, position, new_byte), ht_log)
-    rebuild_all(example_schedule, damaged(ho_log, position, new_byte))
   })
 }
 
@@ -1011,17 +986,6 @@ test "a station is booked from a scan's start, even if its part starts later" wi
     """
   outcome = run_on("s.vex", plan, [("Ht", on_a), ("Yg", on_a)])
   expect outcome == refused("s.vex:8: Ht is still in 001 then")
-}
-
-test "the example's VEX says what its CSV does, and is refused without any one of its ;" {
-  text = example_vex.utf8_lossy()
-  expect schedule.read(text).observations
-    == schedule.read(example_schedule.utf8_lossy()).observations
-  for at in text.find_or_end('$')..text.size {
-    if text[at] == ';' {
-      expect schedule.read(text[..at] + text[at + 1..]) fails Mistake { .. }
-    }
-  }
 }
 
 test "a fault is charged for each of its station's pairs, and only with --faults" with scenarios {

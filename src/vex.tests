@@ -200,3 +200,16 @@ test "it may be part of a word there, or in a comment" {
 test "a source or a station may be called station" {
   expect mistake_with(each("X", "Wz"), "station") == "none"
 }
+
+const example_csv: [u8] = embed "../example/schedule.csv"
+const example_vex: [u8] = embed "../example/schedule.vex"
+
+test "the example's VEX says what its CSV does, and is refused without any one of its ;" {
+  text = example_vex.utf8_lossy()
+  expect schedule.read(text).observations == schedule.read(example_csv.utf8_lossy()).observations
+  for at in text.find_or_end('$')..text.size {
+    if text[at] == ';' {
+      expect schedule.read(text[..at] + text[at + 1..]) fails Mistake { .. }
+    }
+  }
+}
