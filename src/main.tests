@@ -1,47 +1,66 @@
-// These tests run the real main on a simulated machine.
+// Runs the real main on a simulated machine. This file tests the command line, and has the helpers
+// for the files named main_SUBJECT.tests, which each test one subject in the same way.
 import server/scenarios { CommandResult, run_command, start_command, write_file }
-import ./model
-import ./model_report
 import ./seconds { timestamp }
-import ./sessions
 
-const example_schedule: [u8] = embed "../example/schedule.csv"
-const ht_log: [u8] = embed "../example/ht.log"
-const ho_log: [u8] = embed "../example/ho.log"
-const yg_log: [u8] = embed "../example/yg.log"
-const example_report: [u8] = embed "../example/report.txt"
+pub data File { name: Text, contents: List<u8> }
 
-fn with_example(scene: fn()) {
+pub fn file(name: Str, contents: [u8]) -> File { File { name, contents } }
+
+// Runs `scene` on a machine that has the program and these files.
+pub fn with_files(files: [File], scene: fn()) {
   scenarios.run(main, autostart: false, () => {
-    write_file("schedule.csv", example_schedule)
-    write_file("ht.log", ht_log)
-    write_file("ho.log", ho_log)
-    write_file("yg.log", yg_log)
+    for each in files { write_file(each.name, each.contents) }
     scene()
   })
 }
 
-fn refused(message: Str) -> CommandResult {
+// Runs the program once, with the options and then each file's name as its arguments.
+pub fn run_on(files: [File], options: Str = "") -> CommandResult {
+  var outcome = CommandResult {}
+  with_files(files, () => { outcome = run_command("{options} {names_of(files)}") })
+  outcome
+}
+
+fn names_of(files: [File]) -> Text { files.map(each => each.name).join(" ") }
+
+pub fn printed(report: [u8]) -> CommandResult { CommandResult { stdout: report.utf8_lossy() } }
+
+pub fn refused(message: Str) -> CommandResult {
   CommandResult { exit_code: 1, stderr: "samestar: {message}\n" }
 }
 
+pub fn warning_of_no_log(station: Str) -> Text {
+  "samestar: warning: there's no log of {station}, so all its pairs are lost\n"
+}
+
+const example_csv: [u8] = embed "../example/schedule.csv"
+const example_ht: [u8] = embed "../example/ht.log"
+const example_ho: [u8] = embed "../example/ho.log"
+const example_yg: [u8] = embed "../example/yg.log"
+pub const example_report: [u8] = embed "../example/report.txt"
+
+pub const example: List<File> = [
+  file("schedule.csv", example_csv),
+  file("ht.log", example_ht),
+  file("ho.log", example_ho),
+  file("yg.log", example_yg),
+]
+
 test "the example is reported, whatever the order of its logs" with scenarios {
-  with_example(() => {
-    expected = CommandResult { stdout: example_report.utf8_lossy() }
-    expect run_command("schedule.csv ht.log ho.log yg.log") == expected
-    expect run_command("schedule.csv yg.log ho.log ht.log") == expected
+  with_files(example, () => {
+    expect run_command("schedule.csv ht.log ho.log yg.log") == printed(example_report)
+    expect run_command("schedule.csv yg.log ho.log ht.log") == printed(example_report)
   })
 }
 
 test "--summary leaves out the observations" with scenarios {
-  with_example(() => {
-    summary = run_command("--summary schedule.csv ht.log ho.log yg.log").stdout
-    expect example_report.ends_with("  Ht/Yg: 40 s usable, 0 s lost\n\n{summary}")
-  })
+  summary = run_on(example, "--summary").stdout
+  expect example_report.ends_with("  Ht/Yg: 40 s usable, 0 s lost\n\n{summary}")
 }
 
 test "--faults adds its table to the example, and is in the help" with scenarios {
-  with_example(() => {
+  with_files(example, () => {
     by_fault = """
       Seconds that pairs lost, by fault
         station  fault     seconds
@@ -55,7 +74,7 @@ test "--faults adds its table to the example, and is in the help" with scenarios
 }
 
 test "a session that lost nothing has no tables of losses" with scenarios {
-  with_example(() => {
+  with_files(example, () => {
     write_file(
       "one.csv",
       "observation,source,start,seconds,stations\n4,OJ287,2027-01-05T17:05:00Z,40,Ht Yg",
@@ -73,10 +92,10 @@ test "a session that lost nothing has no tables of losses" with scenarios {
 }
 
 test "a station with no log gets a warning, and loses its pairs" with scenarios {
-  with_example(() => {
+  with_files(example, () => {
     outcome = run_command("schedule.csv ht.log ho.log")
     expect outcome.exit_code == 0
-    expect outcome.stderr == "samestar: warning: there's no log of Yg, so all its pairs are lost\n"
+    expect outcome.stderr == warning_of_no_log("Yg")
     expect outcome.stdout.contains(
       "  Ht/Yg: 0 s usable, 40 s lost\n    17:05:00-17:05:40  40 s  no log at Yg\n"
     )
@@ -84,7 +103,7 @@ test "a station with no log gets a warning, and loses its pairs" with scenarios 
 }
 
 test "a file that can't be used is named, and no report is printed" with scenarios {
-  with_example(() => {
+  with_files(example, () => {
     write_file("stray.log", "station HT\n")
     write_file("bad.log", "station Ho\n\n\u{1b}[2J idle\n")
     write_file("latin.log", concat(["station Ho\n# ", [0xe9]]))
@@ -100,7 +119,7 @@ test "a file that can't be used is named, and no report is printed" with scenari
 }
 
 test "a wrong command line or a missing file exits with 2" with scenarios {
-  with_example(() => {
+  with_files(example, () => {
     expect run_command("schedule.csv x")
       == CommandResult { exit_code: 2, stderr: "samestar: \"x\": no such file or folder\n" }
     expect run_command("schedule.csv").exit_code == 2
@@ -109,70 +128,10 @@ test "a wrong command line or a missing file exits with 2" with scenarios {
 }
 
 test "a reader that goes away ends the tool with 141" with scenarios {
-  with_example(() => {
+  with_files(example, () => {
     process = start_command("schedule.csv ht.log ho.log yg.log")
     process.close_output()
     expect process.wait_for_exit(1m) == 141
-  })
-}
-
-fn single_spaced(text: Str) -> Text {
-  text.lines().map(line => line.words().list().join(" ") + "\n").join("")
-}
-
-fn without_fault_table(report: Str) -> Text {
-  report.split_text("\n\n")
-    .filter(part => not part.starts_with("Seconds that pairs lost, by fault\n"))
-    .join("\n\n")
-}
-
-fn compare_with_model(seed: u64, is_faulty: Bool = false) {
-  made = if is_faulty { sessions.make_faulty(seed) } else { sessions.make(seed) }
-  sessions.MadeUp { rows, scans, logs, missing } = made
-  warnings =
-    missing.map(name => "samestar: warning: there's no log of {name}, so all its pairs are lost\n")
-  scenarios.run(main, autostart: false, () => {
-    write_file("plan", sessions.schedule_file(rows))
-    for name, log in logs { write_file(name, sessions.log_file(name, log)) }
-    outcome = run_command("plan {logs.keys().reversed().join(" ")}")
-    expect (outcome.exit_code, outcome.stderr) == (0, warnings.join(""))
-    expect single_spaced(outcome.stdout) == model_report.expected(scans, logs)
-
-    by_fault = run_command("--faults plan {logs.keys().reversed().join(" ")}")
-    expect single_spaced(by_fault.stdout) == model_report.expected(scans, logs, with_faults: true)
-    expect CommandResult { ..by_fault, stdout: without_fault_table(by_fault.stdout) } == outcome
-
-    write_file("plan", sessions.vex_file(rows, seed))
-    expect run_command("plan {logs.keys().join(" ")}") == outcome
-    expect run_command("--faults plan {logs.keys().join(" ")}") == by_fault
-
-    for name, log in logs {
-      write_file(name, sessions.log_file(name, sessions.punctuated(log, seed)))
-    }
-
-    expect run_command("--faults plan {logs.keys().join(" ")}") == by_fault
-  })
-}
-
-test "the report is the one that the model expects" (seed: u64) with scenarios {
-  compare_with_model(seed)
-}
-
-test "so is a report with many faults at once" (seed: u64) with scenarios {
-  compare_with_model(seed, is_faulty: true)
-}
-
-// Few made-up sessions have a delay that's passed on twice, so this looks for some.
-test "so is a report with a chain of delays" with scenarios {
-  var seed: u64 = 100_000 * u64(each(0..4))
-  while not has_chain(sessions.make(seed)) { seed += 1 }
-  compare_with_model(seed)
-}
-
-fn has_chain(made: sessions.MadeUp) -> Bool {
-  made.logs.any((station, log) => {
-    arrivals = model.Dish.new(log, made.scans, station).late_arrivals()
-    arrivals.any(line => line.words().list() is [_, _, _, from, began_at] and from != began_at)
   })
 }
 
@@ -607,20 +566,19 @@ test "a halt of up to 5 s before a turn ends no delay, and one of 6 s does" with
 
 test "the example's report is the same if Ht logs idle before each turn" with scenarios {
   var log = ""
-  for line in ht_log.utf8_lossy().lines() {
+  for line in example_ht.utf8_lossy().lines() {
     if line.words().list() is [time, "turn", _] { log.add("{time} idle\n") }
     log.add("{line}\n")
   }
 
-  with_example(() => {
+  with_files(example, () => {
     write_file("ht.log", log)
-    expect run_command("schedule.csv ht.log ho.log yg.log")
-      == CommandResult { stdout: example_report.utf8_lossy() }
+    expect run_command("schedule.csv ht.log ho.log yg.log") == printed(example_report)
   })
 }
 
 // Runs the program on a schedule in a file called `name`, and on each station's entries.
-fn run_on(name: Str, plan: Str, logs: [(Str, Str)], options: Str = "") -> CommandResult {
+fn run_on_named(name: Str, plan: Str, logs: [(Str, Str)], options: Str = "") -> CommandResult {
   var outcome = CommandResult {}
   scenarios.run(main, autostart: false, () => {
     write_file(name, "{plan}\n")
@@ -702,7 +660,7 @@ fn expect_report_of_parts(name: Str, plan: Str) {
     Seconds: 150 scheduled, 122 usable (81.3%), 28 lost
 
     """
-  expect run_on(name, plan, [("Ho", ho), ("Ht", ht), ("Yg", yg)])
+  expect run_on_named(name, plan, [("Ho", ho), ("Ht", ht), ("Yg", yg)])
     == CommandResult { stdout: report }
 }
 
@@ -744,7 +702,7 @@ test "a dish stays on from the end of its own part, while the others carry on" w
     2027-01-05T17:00:40Z record on
     2027-01-05T17:01:40Z record off
     """
-  outcome = run_on("s.csv", plan, [("Ho", ho), ("Yg", yg), ("Ht", ht), ("Wz", wz)])
+  outcome = run_on_named("s.csv", plan, [("Ho", ho), ("Yg", yg), ("Ht", ht), ("Wz", wz)])
   report = """
     Observation 001: A at 2027-01-05T17:00:00Z for 150 s
       Parts: Ho 0-150, Ht 0-40, Yg 0-150
@@ -817,7 +775,7 @@ test "lateness counts in seconds that no partner shares" with scenarios {
     2027-01-05T17:01:55Z track B
     2027-01-05T17:03:45Z record off
     """
-  outcome = run_on("s.csv", plan, [("Ho", ho), ("Ht", ht), ("Yg", yg)])
+  outcome = run_on_named("s.csv", plan, [("Ho", ho), ("Ht", ht), ("Yg", yg)])
   report = """
     Observation 001: A at 2027-01-05T17:00:00Z for 60 s
       Parts: Ho 0-30, Ht 0-60, Yg 30-60
@@ -860,7 +818,7 @@ test "an observation with no pair is refused" with scenarios {
     001,A,2027-01-05T17:00:00Z,40 30,Ht Yg
     002,A,2027-01-05T17:01:40Z,30 30-60,Ht Yg
     """
-  outcome = run_on("s.csv", plan, [("Ht", on_a), ("Yg", on_a)])
+  outcome = run_on_named("s.csv", plan, [("Ht", on_a), ("Yg", on_a)])
   expect outcome == refused("s.csv:3: no two of the observation's stations share a second")
 }
 
@@ -925,7 +883,7 @@ test "the 600 s gap lies between a station's own parts" with scenarios {
     2027-01-05T17:11:06Z track B
     2027-01-05T17:12:00Z record off
     """
-  outcome = run_on("s.vex", plan, [("Ht", ht), ("Yg", yg)], "--summary")
+  outcome = run_on_named("s.vex", plan, [("Ht", ht), ("Yg", yg)], "--summary")
   report = """
     Seconds that stations lost by arriving late
       station  observation  late  carried over  from  began at
@@ -965,7 +923,7 @@ test "a missing ; doesn't hide a station" with scenarios {
       station = Ho : 0 sec : 60 sec : 0 ft : 1A : &n : 1;
     endscan;
     """
-  outcome = run_on("s.vex", plan, [("Ht", on_a), ("Yg", on_a)])
+  outcome = run_on_named("s.vex", plan, [("Ht", on_a), ("Yg", on_a)])
   expect outcome == refused("s.vex:6: the statement has a second '=', so a ';' may be missing")
 }
 
@@ -984,7 +942,7 @@ test "a station is booked from a scan's start, even if its part starts later" wi
       station = Yg : 0 sec : 60 sec : 0 ft : 1A : &n : 1;
     endscan;
     """
-  outcome = run_on("s.vex", plan, [("Ht", on_a), ("Yg", on_a)])
+  outcome = run_on_named("s.vex", plan, [("Ht", on_a), ("Yg", on_a)])
   expect outcome == refused("s.vex:8: Ht is still in 001 then")
 }
 
@@ -1060,7 +1018,7 @@ test "a fault is charged for each of its station's pairs, and only with --faults
 
     """
   logs = [("Ho", ho), ("Ht", ht), ("Yg", yg)]
-  expect run_on("s.csv", plan, logs, "--faults") == CommandResult { stdout: report }
+  expect run_on_named("s.csv", plan, logs, "--faults") == CommandResult { stdout: report }
 
   summary = """
     Seconds by pair
@@ -1083,7 +1041,7 @@ test "a fault is charged for each of its station's pairs, and only with --faults
     Seconds: 180 scheduled, 122 usable (67.7%), 58 lost
 
     """
-  expect run_on("s.csv", plan, logs, "--summary") == CommandResult { stdout: summary }
+  expect run_on_named("s.csv", plan, logs, "--summary") == CommandResult { stdout: summary }
 }
 
 test "a fault has one row however often it was opened, and lasts until the log ends"
@@ -1135,7 +1093,7 @@ test "a fault has one row however often it was opened, and lasts until the log e
 
     """
   logs = [("Ht", ht), ("Yg", yg)]
-  expect run_on("s.csv", plan, logs, "--summary --faults") == CommandResult { stdout: report }
+  expect run_on_named("s.csv", plan, logs, "--summary --faults") == CommandResult { stdout: report }
 }
 
 test "a fault is charged beside a late partner, but not beside one with no log" with scenarios {
@@ -1212,7 +1170,7 @@ test "a fault is charged beside a late partner, but not beside one with no log" 
 
     """
   logs = [("Ho", ho), ("Ht", ht), ("Yg", yg)]
-  expect run_on("s.csv", plan, logs, "--faults") == CommandResult { stdout: report }
+  expect run_on_named("s.csv", plan, logs, "--faults") == CommandResult { stdout: report }
 }
 
 test "a fault is only charged in seconds that a partner shares" with scenarios {
@@ -1289,7 +1247,7 @@ test "a fault is only charged in seconds that a partner shares" with scenarios {
 
     """
   logs = [("Ho", ho), ("Ht", ht), ("Yg", yg)]
-  expect run_on("s.vex", plan, logs, "--faults") == CommandResult { stdout: report }
+  expect run_on_named("s.vex", plan, logs, "--faults") == CommandResult { stdout: report }
 }
 
 test "a fault is charged whole seconds, and ties go by station and by exact name" with scenarios {
@@ -1345,7 +1303,7 @@ test "a fault is charged whole seconds, and ties go by station and by exact name
 
     """
   logs = [("Yg", yg), ("Ht", ht)]
-  expect run_on("s.csv", plan, logs, "--faults --summary") == CommandResult { stdout: report }
+  expect run_on_named("s.csv", plan, logs, "--faults --summary") == CommandResult { stdout: report }
 }
 
 test "there's no table of faults that cost nothing" with scenarios {
@@ -1384,7 +1342,7 @@ test "there's no table of faults that cost nothing" with scenarios {
 
     """
   logs = [("Ht", ht), ("Yg", yg)]
-  expect run_on("s.csv", plan, logs, "--summary --faults") == CommandResult { stdout: report }
+  expect run_on_named("s.csv", plan, logs, "--summary --faults") == CommandResult { stdout: report }
 }
 
 const one_minute = """
@@ -1404,7 +1362,7 @@ fn on_a_with(lines: [Str]) -> Text {
 
 test "a torn line doesn't hide the entry that's written after it" with scenarios {
   ht = on_a_with(["2027-01-05T17:00:10Z note rebo2027-01-05T17:00:20Z record off"])
-  expect run_on("s.csv", one_minute, [("Ho", on_a_with([])), ("Ht", ht)])
+  expect run_on_named("s.csv", one_minute, [("Ho", on_a_with([])), ("Ht", ht)])
     == refused("Ht.log:4: the entry has another entry in it, so a line break may be missing")
 }
 
@@ -1460,7 +1418,7 @@ test "a comma after a fault's name doesn't make it last for good" with scenarios
     Seconds: 60 scheduled, 44 usable (73.3%), 16 lost
 
     """
-  expect run_on("s.csv", plan, [("Ho", ho), ("Ht", ht)], "--faults")
+  expect run_on_named("s.csv", plan, [("Ho", ho), ("Ht", ht)], "--faults")
     == CommandResult { stdout: report }
 }
 
@@ -1481,7 +1439,7 @@ const two_scans = """
 
 test "a stray $ line doesn't drop the scans after it" with scenarios {
   (stray, line) = each(("$ second half\nscan 2;", 9), ("$SHED;  scan 2 ;", 8))
-  expect run_on("s.vex", two_scans.replace("scan 2;", stray), [("Ho", on_a), ("Ht", on_a)])
+  expect run_on_named("s.vex", two_scans.replace("scan 2;", stray), [("Ho", on_a), ("Ht", on_a)])
     == refused(
       "s.vex:{line}: the scan is outside the $SCHED block, which ends at the next '$' line"
     )
@@ -1499,13 +1457,13 @@ test "two stray quotes don't hide a row" with scenarios {
       1,A,2027-01-05T17:00:00Z,60,Ho Ht,"\r2,A,2027-01-05T17:02:00,60,Ho Ht,"
       """,
   )
-  expect run_on("s.csv", plan, [("Ho", on_a), ("Ht", on_a), ("Yg", on_a)])
+  expect run_on_named("s.csv", plan, [("Ho", on_a), ("Ht", on_a), ("Yg", on_a)])
     == refused("s.csv:2: a cell has both a comma and a line break, so its quotes may hide a row")
 }
 
 test "a missing ; doesn't hide a station that lacks its = too" with scenarios {
   plan = two_scans.replace_first("endscan;", "  mode=SX\n  station Yg:0 sec:60 sec;\nendscan;")
-  expect run_on("s.vex", plan, [("Ho", on_a), ("Ht", on_a)])
+  expect run_on_named("s.vex", plan, [("Ho", on_a), ("Ht", on_a)])
     == refused("s.vex:7: the statement runs on into 'station', so a ';' may be missing")
 }
 
@@ -1543,6 +1501,6 @@ test "text that only looks like a hidden entry, scan or station is ignored" with
     Seconds: 120 scheduled, 116 usable (96.6%), 4 lost
 
     """
-  expect run_on("s.vex", plan, [("Ho", ho), ("Ht", ht)], "--summary --faults")
+  expect run_on_named("s.vex", plan, [("Ho", ho), ("Ht", ht)], "--summary --faults")
     == CommandResult { stdout: report }
 }
