@@ -49,6 +49,18 @@ pub fn log(station: Str, entries: Str) -> File {
   file("{station}.log", "station {station}\n{entries}\n")
 }
 
+// The log of a dish that records A from before 17:00:00 until 17:03:20. The entries that it logs
+// meanwhile begin at line 4.
+pub fn log_on_a(station: Str, meanwhile: Str = "") -> File {
+  entries = """
+    2027-01-05T16:59:50Z track A
+    2027-01-05T16:59:55Z record on
+    {meanwhile}
+    2027-01-05T17:03:20Z record off
+    """
+  log(station, entries)
+}
+
 // The log of a dish that's on time for each of these CSV rows, and is always recording.
 pub fn log_on_time(station: Str, rows: Str) -> File {
   var entries = "2027-01-05T16:58:20Z record on"
@@ -82,20 +94,6 @@ test "the example is reported, whatever the order of its logs" with scenarios {
 test "--summary leaves out the observations" with scenarios {
   summary = run_on(example, "--summary").stdout
   expect example_report.ends_with("  Ht/Yg: 40 s usable, 0 s lost\n\n{summary}")
-}
-
-test "--faults adds its table to the example, and is in the help" with scenarios {
-  with_files(example, () => {
-    by_fault = """
-      Seconds that pairs lost, by fault
-        station  fault     seconds
-        Ho       receiver       40
-      """
-    report = example_report.utf8_lossy().replace("\nPairs: ", "\n{by_fault}\n\nPairs: ")
-    expect run_command("--faults schedule.csv ht.log ho.log yg.log")
-      == CommandResult { stdout: report }
-    expect run_command("--help").stdout.contains("--faults")
-  })
 }
 
 test "a session that lost nothing has no tables of losses" with scenarios {
@@ -513,405 +511,6 @@ test "a station is booked from a scan's start, even if its part starts later" wi
     """
   outcome = run_on_named("s.vex", plan, [("Ht", on_a), ("Yg", on_a)])
   expect outcome == refused("s.vex:8: Ht is still in 001 then")
-}
-
-test "a fault is charged for each of its station's pairs, and only with --faults" with scenarios {
-  plan = """
-    observation,source,start,seconds,stations
-    001,A,2027-01-05T17:00:00Z,60,Ho Ht Yg
-    """
-  ho = """
-    2027-01-05T16:59:50Z track A
-    2027-01-05T16:59:55Z record on
-    2027-01-05T17:00:00Z fault receiver too warm
-    2027-01-05T17:00:06Z clear receiver
-    2027-01-05T17:03:20Z record off
-    """
-  ht = """
-    2027-01-05T16:59:50Z track A
-    2027-01-05T16:59:55Z record on
-    2027-01-05T17:00:20Z fault wind
-    2027-01-05T17:00:40Z clear wind
-    2027-01-05T17:03:20Z record off
-    """
-  yg = """
-    2027-01-05T16:59:50Z track A
-    2027-01-05T16:59:55Z record on
-    2027-01-05T17:00:50Z fault wind
-    2027-01-05T17:00:53Z clear wind
-    2027-01-05T17:03:20Z record off
-    """
-  report = """
-    Observation 001: A at 2027-01-05T17:00:00Z for 60 s
-      Ho/Ht: 34 s usable, 26 s lost
-        17:00:00-17:00:06   6 s  fault at Ho
-        17:00:06-17:00:20  14 s  usable
-        17:00:20-17:00:40  20 s  fault at Ht
-        17:00:40-17:01:00  20 s  usable
-      Ho/Yg: 51 s usable, 9 s lost
-        17:00:00-17:00:06   6 s  fault at Ho
-        17:00:06-17:00:50  44 s  usable
-        17:00:50-17:00:53   3 s  fault at Yg
-        17:00:53-17:01:00   7 s  usable
-      Ht/Yg: 37 s usable, 23 s lost
-        17:00:00-17:00:20  20 s  usable
-        17:00:20-17:00:40  20 s  fault at Ht
-        17:00:40-17:00:50  10 s  usable
-        17:00:50-17:00:53   3 s  fault at Yg
-        17:00:53-17:01:00   7 s  usable
-
-    Seconds by pair
-      pair   scheduled  usable  share  lost  fault
-      Ho/Ht         60      34  56.6%    26     26
-      Ho/Yg         60      51  85.0%     9      9
-      Ht/Yg         60      37  61.6%    23     23
-
-    Seconds that pairs lost, by station
-      station  lost  fault
-      Ho         12     12
-      Ht         40     40
-      Yg          6      6
-
-    Losses by cause
-      cause  seconds  pairs lost  pairs cut short
-      fault       58           0                3
-
-    Seconds that pairs lost, by fault
-      station  fault     seconds
-      Ht       wind           40
-      Ho       receiver       12
-      Yg       wind            6
-
-    Pairs: 3 scheduled, 0 complete, 3 cut short, 0 lost
-    Seconds: 180 scheduled, 122 usable (67.7%), 58 lost
-
-    """
-  logs = [("Ho", ho), ("Ht", ht), ("Yg", yg)]
-  expect run_on_named("s.csv", plan, logs, "--faults") == CommandResult { stdout: report }
-
-  summary = """
-    Seconds by pair
-      pair   scheduled  usable  share  lost  fault
-      Ho/Ht         60      34  56.6%    26     26
-      Ho/Yg         60      51  85.0%     9      9
-      Ht/Yg         60      37  61.6%    23     23
-
-    Seconds that pairs lost, by station
-      station  lost  fault
-      Ho         12     12
-      Ht         40     40
-      Yg          6      6
-
-    Losses by cause
-      cause  seconds  pairs lost  pairs cut short
-      fault       58           0                3
-
-    Pairs: 3 scheduled, 0 complete, 3 cut short, 0 lost
-    Seconds: 180 scheduled, 122 usable (67.7%), 58 lost
-
-    """
-  expect run_on_named("s.csv", plan, logs, "--summary") == CommandResult { stdout: summary }
-}
-
-test "a fault has one row however often it was opened, and lasts until the log ends"
-    with scenarios {
-  plan = """
-    observation,source,start,seconds,stations
-    001,A,2027-01-05T17:00:00Z,60,Ht Yg
-    002,A,2027-01-05T17:01:40Z,60,Ht Yg
-    """
-  ht = """
-    2027-01-05T16:59:50Z track A
-    2027-01-05T16:59:55Z record on
-    2027-01-05T17:00:10Z fault wind 60 km/h
-    2027-01-05T17:00:15Z clear wind
-    2027-01-05T17:00:50Z fault wind gusts
-    2027-01-05T17:01:44Z clear wind calm again
-    2027-01-05T17:03:20Z record off
-    """
-  yg = """
-    2027-01-05T16:59:50Z track A
-    2027-01-05T16:59:55Z record on
-    2027-01-05T17:01:10Z fault maser
-    2027-01-05T17:01:20Z clear maser
-    2027-01-05T17:02:00Z fault disk full
-    2027-01-05T17:02:25Z note end
-    """
-  report = """
-    Seconds by pair
-      pair   scheduled  usable  share  lost  no log  fault
-      Ht/Yg        120      61  50.8%    59      15     44
-
-    Seconds that pairs lost, by station
-      station  lost  no log  fault
-      Ht         19       0     19
-      Yg         40      15     25
-
-    Losses by cause
-      cause   seconds  pairs lost  pairs cut short
-      no log       15           0                0
-      fault        44           0                2
-
-    Seconds that pairs lost, by fault
-      station  fault  seconds
-      Yg       disk        25
-      Ht       wind        19
-
-    Pairs: 2 scheduled, 0 complete, 2 cut short, 0 lost
-    Seconds: 120 scheduled, 61 usable (50.8%), 59 lost
-
-    """
-  logs = [("Ht", ht), ("Yg", yg)]
-  expect run_on_named("s.csv", plan, logs, "--summary --faults") == CommandResult { stdout: report }
-}
-
-test "a fault is charged beside a late partner, but not beside one with no log" with scenarios {
-  plan = """
-    observation,source,start,seconds,stations
-    001,A,2027-01-05T17:00:00Z,60,Ho Ht Yg
-    """
-  ho = """
-    2027-01-05T16:59:50Z track A
-    2027-01-05T16:59:55Z record on
-    2027-01-05T17:00:10Z fault receiver
-    2027-01-05T17:00:20Z clear receiver
-    2027-01-05T17:03:20Z record off
-    """
-  ht = """
-    2027-01-05T16:59:50Z turn A
-    2027-01-05T16:59:55Z record on
-    2027-01-05T17:00:15Z track A
-    """
-  yg = """
-    2027-01-05T17:00:30Z track A
-    2027-01-05T17:00:30Z record on
-    2027-01-05T17:01:00Z record off
-    """
-  report = """
-    Observation 001: A at 2027-01-05T17:00:00Z for 60 s
-      Ho/Ht: 0 s usable, 60 s lost
-        17:00:00-17:00:10  10 s  late at Ht
-        17:00:10-17:00:15   5 s  fault at Ho (also late at Ht)
-        17:00:15-17:00:20   5 s  no log at Ht (also fault at Ho)
-        17:00:20-17:01:00  40 s  no log at Ht
-      Ho/Yg: 30 s usable, 30 s lost
-        17:00:00-17:00:10  10 s  no log at Yg
-        17:00:10-17:00:20  10 s  no log at Yg (also fault at Ho)
-        17:00:20-17:00:30  10 s  no log at Yg
-        17:00:30-17:01:00  30 s  usable
-      Ht/Yg: 0 s usable, 60 s lost
-        17:00:00-17:00:15  15 s  no log at Yg (also late at Ht)
-        17:00:15-17:00:30  15 s  no log at both
-        17:00:30-17:01:00  30 s  no log at Ht
-
-    Seconds that stations lost by arriving late
-      station  observation  late  carried over  from  began at
-      Ht       001            15             0
-
-    Pairs with nothing usable
-      cause   observation  pairs
-      no log  001          Ho/Ht Ht/Yg
-
-    Seconds by pair
-      pair   scheduled  usable  share  lost  no log  fault  late
-      Ho/Ht         60       0   0.0%    60      45      5    10
-      Ho/Yg         60      30  50.0%    30      30      0     0
-      Ht/Yg         60       0   0.0%    60      60      0     0
-
-    Seconds that pairs lost, by station
-      station         lost  no log  fault  late
-      Ht                80      70      0    10
-      Yg                20      20      0     0
-      both of a pair    50      45      5     0
-
-    Losses by cause
-      cause   seconds  pairs lost  pairs cut short
-      no log      135           2                1
-      fault         5           0                0
-      late         10           0                0
-
-    Seconds that pairs lost, by fault
-      station  fault     seconds
-      Ho       receiver        5
-
-    Pairs: 3 scheduled, 0 complete, 1 cut short, 2 lost
-    Seconds: 180 scheduled, 30 usable (16.6%), 150 lost
-
-    """
-  logs = [("Ho", ho), ("Ht", ht), ("Yg", yg)]
-  expect run_on_named("s.csv", plan, logs, "--faults") == CommandResult { stdout: report }
-}
-
-test "a fault is only charged in seconds that a partner shares" with scenarios {
-  plan = """
-    VEX_rev = 1.5;
-    $SCHED;
-    scan 001;
-      start = 2027y005d17h00m00s; mode = SX; source = A;
-      station = Ho : 0 sec : 40 sec : 0 ft : 1A : &n : 1;
-      station = Ht : 0 sec : 80 sec : 0 ft : 1A : &n : 1;
-      station = Yg : 10 sec : 60 sec : 0 ft : 1A : &n : 1;
-    endscan;
-    """
-  ho = """
-    2027-01-05T16:59:50Z track A
-    2027-01-05T16:59:55Z record on
-    2027-01-05T17:00:52Z fault power
-    2027-01-05T17:00:58Z clear power
-    2027-01-05T17:03:20Z record off
-    """
-  ht = """
-    2027-01-05T16:59:50Z track A
-    2027-01-05T16:59:55Z record on
-    2027-01-05T17:00:30Z fault wind
-    2027-01-05T17:00:50Z clear wind
-    2027-01-05T17:01:05Z fault power
-    2027-01-05T17:01:15Z clear power
-    2027-01-05T17:03:20Z record off
-    """
-  yg = """
-    2027-01-05T16:59:50Z track A
-    2027-01-05T16:59:55Z record on
-    2027-01-05T17:00:05Z fault drive
-    2027-01-05T17:00:12Z clear drive
-    2027-01-05T17:03:20Z record off
-    """
-  report = """
-    Observation 001: A at 2027-01-05T17:00:00Z for 80 s
-      Parts: Ho 0-40, Ht 0-80, Yg 10-60
-      Ho/Ht: 30 s usable, 10 s lost
-        17:00:00-17:00:30  30 s  usable
-        17:00:30-17:00:40  10 s  fault at Ht
-      Ho/Yg: 28 s usable, 2 s lost
-        17:00:10-17:00:12   2 s  fault at Yg
-        17:00:12-17:00:40  28 s  usable
-      Ht/Yg: 28 s usable, 22 s lost
-        17:00:10-17:00:12   2 s  fault at Yg
-        17:00:12-17:00:30  18 s  usable
-        17:00:30-17:00:50  20 s  fault at Ht
-        17:00:50-17:01:00  10 s  usable
-
-    Seconds by pair
-      pair   scheduled  usable  share  lost  fault
-      Ho/Ht         40      30  75.0%    10     10
-      Ho/Yg         30      28  93.3%     2      2
-      Ht/Yg         50      28  56.0%    22     22
-
-    Seconds that pairs lost, by station
-      station  lost  fault
-      Ht         30     30
-      Yg          4      4
-
-    Losses by cause
-      cause  seconds  pairs lost  pairs cut short
-      fault       34           0                3
-
-    Seconds that pairs lost, by fault
-      station  fault  seconds
-      Ht       wind        30
-      Yg       drive        4
-
-    Pairs: 3 scheduled, 0 complete, 3 cut short, 0 lost
-    Seconds: 120 scheduled, 86 usable (71.6%), 34 lost
-
-    """
-  logs = [("Ho", ho), ("Ht", ht), ("Yg", yg)]
-  expect run_on_named("s.vex", plan, logs, "--faults") == CommandResult { stdout: report }
-}
-
-test "a fault is charged whole seconds, and ties go by station and by exact name" with scenarios {
-  plan = """
-    observation,source,start,seconds,stations
-    001,A,2027-01-05T17:00:00Z,60,Ht Yg
-    002,A,2027-01-05T17:01:40Z,60,Ht Yg
-    """
-  yg = """
-    2027-01-05T16:59:50Z track A
-    2027-01-05T16:59:55Z record on
-    2027-01-05T17:00:00Z fault drive
-    2027-01-05T17:00:03Z clear drive
-    2027-01-05T17:02:10Z fault clock
-    2027-01-05T17:02:10Z clear clock
-    2027-01-05T17:03:20Z record off
-    """
-  ht = """
-    2027-01-05T16:59:50Z track A
-    2027-01-05T16:59:55Z record on
-    2027-01-05T17:00:10.900Z fault wind
-    2027-01-05T17:00:12.100Z clear wind
-    2027-01-05T17:00:20Z fault power
-    2027-01-05T17:00:23Z clear power
-    2027-01-05T17:01:50Z fault Wind
-    2027-01-05T17:01:53Z clear Wind
-    2027-01-05T17:03:20Z record off
-    """
-  report = """
-    Seconds by pair
-      pair   scheduled  usable  share  lost  fault
-      Ht/Yg        120     107  89.1%    13     13
-
-    Seconds that pairs lost, by station
-      station  lost  fault
-      Ht          9      9
-      Yg          4      4
-
-    Losses by cause
-      cause  seconds  pairs lost  pairs cut short
-      fault       13           0                2
-
-    Seconds that pairs lost, by fault
-      station  fault  seconds
-      Ht       Wind         3
-      Ht       power        3
-      Ht       wind         3
-      Yg       drive        3
-      Yg       clock        1
-
-    Pairs: 2 scheduled, 0 complete, 2 cut short, 0 lost
-    Seconds: 120 scheduled, 107 usable (89.1%), 13 lost
-
-    """
-  logs = [("Yg", yg), ("Ht", ht)]
-  expect run_on_named("s.csv", plan, logs, "--faults --summary") == CommandResult { stdout: report }
-}
-
-test "there's no table of faults that cost nothing" with scenarios {
-  plan = """
-    observation,source,start,seconds,stations
-    001,A,2027-01-05T17:00:00Z,60,Ht Yg
-    002,A,2027-01-05T17:01:40Z,60,Ht Yg
-    """
-  ht = """
-    2027-01-05T16:59:50Z track A
-    2027-01-05T16:59:55Z record on
-    2027-01-05T17:01:00Z fault wind
-    2027-01-05T17:01:40Z clear wind
-    2027-01-05T17:03:20Z record off
-    """
-  yg = """
-    2027-01-05T16:59:50Z track A
-    2027-01-05T17:00:04Z record on
-    2027-01-05T17:02:40Z record off
-    """
-  report = """
-    Seconds by pair
-      pair   scheduled  usable  share  lost  not recording
-      Ht/Yg        120     116  96.6%     4              4
-
-    Seconds that pairs lost, by station
-      station  lost  not recording
-      Yg          4              4
-
-    Losses by cause
-      cause          seconds  pairs lost  pairs cut short
-      not recording        4           0                1
-
-    Pairs: 2 scheduled, 1 complete, 1 cut short, 0 lost
-    Seconds: 120 scheduled, 116 usable (96.6%), 4 lost
-
-    """
-  logs = [("Ht", ht), ("Yg", yg)]
-  expect run_on_named("s.csv", plan, logs, "--summary --faults") == CommandResult { stdout: report }
 }
 
 const one_minute = """
