@@ -10,7 +10,7 @@ pub fn file(name: Str, contents: [u8]) -> File { File { name, contents } }
 pub fn File.text(self) -> Text { @contents.utf8_lossy() }
 
 // Runs `scene` on a machine that has the program and these files.
-pub fn with_files(files: [File], scene: fn()) {
+fn with_files(files: [File], scene: fn()) {
   scenarios.run(main, autostart: false, () => {
     for each in files { write_file(each.name, each.contents) }
     scene()
@@ -40,6 +40,9 @@ pub fn warning_of_no_log(station: Str) -> Text {
 pub fn csv(rows: Str) -> File {
   file("s.csv", "observation,source,start,seconds,stations\n{rows}\n")
 }
+
+// Ho and Ht observe A for a minute.
+pub const one_minute = csv("1,A,2027-01-05T17:00:00Z,60,Ho Ht")
 
 // A VEX schedule of these scans, which begin at line 3.
 pub fn vex(scans: Str) -> File { file("s.vex", "VEX_rev = 1.5;\n$SCHED;\n{scans}\n") }
@@ -96,41 +99,19 @@ test "--summary leaves out the observations" with scenarios {
   expect example_report.ends_with("  Ht/Yg: 40 s usable, 0 s lost\n\n{summary}")
 }
 
-test "a session that lost nothing has no tables of losses" with scenarios {
-  with_files(example, () => {
-    write_file(
-      "one.csv",
-      "observation,source,start,seconds,stations\n4,OJ287,2027-01-05T17:05:00Z,40,Ht Yg",
-    )
-    expect run_command("--summary one.csv ht.log yg.log").stdout == """
-      Seconds by pair
-        pair   scheduled  usable   share  lost
-        Ht/Yg         40      40  100.0%     0
-
-      Pairs: 1 scheduled, 1 complete, 0 cut short, 0 lost
-      Seconds: 40 scheduled, 40 usable (100.0%), 0 lost
-
-      """
-  })
-}
-
-test "a station with no log gets a warning, and loses its pairs" with scenarios {
-  with_files(example, () => {
-    outcome = run_command("schedule.csv ht.log ho.log")
-    expect outcome.exit_code == 0
-    expect outcome.stderr == warning_of_no_log("Yg")
-    expect outcome.stdout.contains(
-      "  Ht/Yg: 0 s usable, 40 s lost\n    17:05:00-17:05:40  40 s  no log at Yg\n"
-    )
-  })
-}
-
 test "a wrong command line or a missing file exits with 2" with scenarios {
   with_files(example, () => {
     expect run_command("schedule.csv x")
       == CommandResult { exit_code: 2, stderr: "samestar: \"x\": no such file or folder\n" }
     expect run_command("schedule.csv").exit_code == 2
     expect run_command("--help").stdout.contains("usage")
+  })
+}
+
+test "a log that isn't there exits with 2, even if every station has another" with scenarios {
+  with_files([one_minute, log_on_a("Ho"), log_on_a("Ht")], () => {
+    expect run_command("s.csv Ho.log Ht.log Yg.log")
+      == CommandResult { exit_code: 2, stderr: "samestar: \"Yg.log\": no such file or folder\n" }
   })
 }
 

@@ -1,6 +1,6 @@
 // Runs main with --faults, which adds the table of what each fault cost.
 import server/scenarios
-import ./main { csv, example, example_report, log, log_on_a, printed, run_on, vex }
+import ./main { csv, example, example_report, log, log_on_a, one_minute, printed, run_on, vex }
 
 test "--faults adds its table to the example, and is in the help" with scenarios {
   by_fault = """
@@ -366,4 +366,50 @@ test "there's no table of faults that cost nothing" with scenarios {
     """
   files = [csv(rows), log_on_a("Ht", ht), log("Yg", yg)]
   expect run_on(files, "--summary --faults") == printed(report)
+}
+
+test "faults that overlap are charged in the order that they were opened" with scenarios {
+  ho = """
+    2027-01-05T17:00:10Z fault wind
+    2027-01-05T17:00:20Z fault power
+    2027-01-05T17:00:30Z clear wind
+    2027-01-05T17:00:50Z clear power
+    """
+  ht = """
+    2027-01-05T17:00:15Z fault receiver
+    2027-01-05T17:00:45Z clear receiver
+    """
+  report = """
+    Observation 1: A at 2027-01-05T17:00:00Z for 60 s
+      Ho/Ht: 20 s usable, 40 s lost
+        17:00:00-17:00:10  10 s  usable
+        17:00:10-17:00:15   5 s  fault at Ho
+        17:00:15-17:00:45  30 s  fault at both
+        17:00:45-17:00:50   5 s  fault at Ho
+        17:00:50-17:01:00  10 s  usable
+
+    Seconds by pair
+      pair   scheduled  usable  share  lost  fault
+      Ho/Ht         60      20  33.3%    40     40
+
+    Seconds that pairs lost, by station
+      station         lost  fault
+      Ho                10     10
+      both of a pair    30     30
+
+    Losses by cause
+      cause  seconds  pairs lost  pairs cut short
+      fault       40           0                1
+
+    Seconds that pairs lost, by fault
+      station  fault     seconds
+      Ho       wind           20
+      Ht       receiver       15
+      Ho       power           5
+
+    Pairs: 1 scheduled, 0 complete, 1 cut short, 0 lost
+    Seconds: 60 scheduled, 20 usable (33.3%), 40 lost
+
+    """
+  expect run_on([one_minute, log_on_a("Ho", ho), log_on_a("Ht", ht)], "--faults") == printed(report)
 }

@@ -29,6 +29,57 @@ test "a spreadsheet's empty rows are left out of the report" with scenarios {
   expect run_on([csv(rows), log("Ht", ht), log_on_time("Yg", rows)], "--summary") == printed(report)
 }
 
+test "a spreadsheet's export is read, though it runs past midnight in two time zones"
+    with scenarios {
+  plan = "\u{feff}Stations,Start,Note,Seconds,Source,Observation,Note\r\n"
+    + "Ht Ho,2027-01-06T01:59:40+02:00,,40,B,b,\r\n"
+    + "Ho Ht,2027-01-05T23:58:00Z,clear,60,A,a,cold\r\n"
+  ho = """
+    2027-01-05T23:57:50Z track A
+    2027-01-05T23:57:55Z record on
+    2027-01-05T23:59:00Z turn B
+    2027-01-05T23:59:30Z track B
+    2027-01-06T00:00:20Z record off
+    """
+  ht = """
+    2027-01-06T01:57:50+02:00 track A
+    2027-01-06T01:57:55+02:00 record on
+    2027-01-06T01:59:00+02:00 turn B
+    2027-01-06T02:00:04.500+02:00 track B
+    2027-01-06T02:00:20+02:00 record off
+    """
+  report = """
+    Observation a: A at 2027-01-05T23:58:00Z for 60 s
+      Ho/Ht: 60 s usable, 0 s lost
+
+    Observation b: B at 2027-01-05T23:59:40Z for 40 s
+      Ho/Ht: 15 s usable, 25 s lost
+        23:59:40-00:00:05  25 s  late at Ht
+        00:00:05-00:00:20  15 s  usable
+
+    Seconds that stations lost by arriving late
+      station  observation  late  carried over  from  began at
+      Ht       b              25             0
+
+    Seconds by pair
+      pair   scheduled  usable  share  lost  late
+      Ho/Ht        100      75  75.0%    25    25
+
+    Seconds that pairs lost, by station
+      station  lost  late
+      Ht         25    25
+
+    Losses by cause
+      cause  seconds  pairs lost  pairs cut short
+      late        25           0                1
+
+    Pairs: 2 scheduled, 1 complete, 1 cut short, 0 lost
+    Seconds: 100 scheduled, 75 usable (75.0%), 25 lost
+
+    """
+  expect run_on([file("s.csv", plan), log("Ho", ho), log("Ht", ht)]) == printed(report)
+}
+
 test "a VEX schedule gives the same report, whatever its file's name" with scenarios {
   plan = """
     VEX_rev = 1.5;

@@ -1,6 +1,6 @@
 // Runs main on README.md's five slips, each of which could silently change the report.
 import server/scenarios
-import ./main { csv, file, log_on_a, printed, refused, run_on, vex }
+import ./main { file, log_on_a, one_minute, printed, refused, run_on, vex }
 
 const two_scans = """
   scan 1;
@@ -17,7 +17,7 @@ const two_scans = """
 
 test "a torn line doesn't hide the entry that's written after it" with scenarios {
   ht = "2027-01-05T17:00:10Z note rebo2027-01-05T17:00:20Z record off"
-  expect run_on([csv("1,A,2027-01-05T17:00:00Z,60,Ho Ht"), log_on_a("Ho"), log_on_a("Ht", ht)])
+  expect run_on([one_minute, log_on_a("Ho"), log_on_a("Ht", ht)])
     == refused("Ht.log:4: the entry has another entry in it, so a line break may be missing")
 }
 
