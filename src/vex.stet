@@ -15,7 +15,7 @@ data Scan {
   parts: List<DraftPart> = [],
 }
 
-pub fn each_scan(text: Str, handle: fn(Draft) fails Mistake) {
+pub fn each_draft(text: Str, handle: fn(Draft) fails Mistake) {
   var open: Scan? = none
   vex_block.each_statement(text, statement => {
     line = statement.line
