@@ -32,17 +32,6 @@ pub data CarryOver {
 // One station's part in one observation. A second with no cause is one that the station got.
 pub data Visit { causes: Timeline<Cause?>, carry_over: CarryOver? }
 
-// Whether the seconds with no cause are just those in which the dish was observing the source.
-pub spec fn is_faithful(
-  causes: Timeline<Cause?>,
-  states: Timeline<State>,
-  assignment: Assignment,
-) -> Bool {
-  every second in assignment.span.from..assignment.span.to {
-    (causes.at(second) is none) == states.at(second).is_observing(assignment.source)
-  }
-}
-
 data LateArrival {
   name: Text,
   source: Text,
@@ -75,15 +64,6 @@ pub fn Follower.new(take states: Timeline<State>) -> Follower {
   Follower { states }
 }
 
-// Whether the dish wasn't tracking an observation's source for this many seconds from its start.
-spec fn has_missed(states: Timeline<State>, late: LateArrival, seconds: Int) -> Bool {
-  every second: Second {
-    if late.span.from <= second < late.span.from + seconds {
-      not states.at(second).is_tracking(late.source)
-    }
-  }
-}
-
 // Call this for each of the station's observations, in order.
 pub fn Follower.attend(edit self, assignment: Assignment) -> Visit {
   proved require @is_free_for(assignment)
@@ -94,53 +74,14 @@ pub fn Follower.attend(edit self, assignment: Assignment) -> Visit {
   // Each second has just the cause that README.md gives it.
   claim (old self).due_at(assignment).is_explained_by(result.causes)
 
-  // The nth second can only be carried over if the dish missed the first n of its previous
-  // observation.
+  // No observation is blamed for a delay that it didn't cause.
   claim every second in assignment.span.from..assignment.span.to {
     if result.causes.at(second) == :carried_over {
-      (old @previous) is some(previous)
-        and has_missed(@states, previous, second + 1 - assignment.span.from)
+      (old self).had_missed_as_much(assignment, second)
+        and (old self).delay_lasts_until(assignment, second, result.carry_over)
+        and (old self).had_not_left_previous()
+        and (old self).had_not_caught_up(assignment)
     }
-  }
-
-  // No delay outlasts a long gap, a long halt, or a second in which the dish had no log, strayed or
-  // had caught up.
-  claim every second in assignment.span.from..assignment.span.to {
-    if result.causes.at(second) == :carried_over {
-      (old @attended).last() is some(blamed)
-        and result.carry_over?.from == blamed.name
-        and assignment.span.from - blamed.span.to <= 600
-        and every since in blamed.span.to..=second {
-          @states.at(since).is_logged
-            and (@states.at(since).pointing is not :idle or halt.halts_briefly(@states, since))
-            and not (old self).due_at(assignment).strays(since)
-            and not tracks(@states.at(since), assignment.source)
-        }
-    }
-  }
-
-  // None is blamed on an observation that the dish had left by its end, unless it swallowed that
-  // one.
-  claim every second in assignment.span.from..assignment.span.to {
-    if result.causes.at(second) == :carried_over
-        and last_due(@states, old @attended) is some(blamed) {
-      aims_at(@states.at(blamed.assignment.span.to), blamed.assignment.source)
-        or halt.halts_briefly(@states, blamed.assignment.span.to)
-        or blamed.is_swallowed()
-    }
-  }
-
-  // Nor is one blamed on an observation that had already brought the dish to this one's source.
-  claim every second in assignment.span.from..assignment.span.to {
-    if result.causes.at(second) == :carried_over and (old @attended).last() is some(blamed) {
-      every during in blamed.span.from..blamed.span.to {
-        if tracks(@states.at(during), blamed.source) { blamed.source != assignment.source }
-      }
-    }
-  }
-
-  claim if @previous is some(previous) {
-    previous.source == assignment.source and previous.span == assignment.span
   }
 
   seconds_late = @seconds_late(assignment)

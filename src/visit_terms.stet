@@ -9,6 +9,17 @@ pub spec fn Due.is_explained_by(self, causes: Timeline<Cause?>) -> Bool {
   every second in @assignment.span.from..@assignment.span.to { causes.at(second) == @cause(second) }
 }
 
+// Whether the seconds with no cause are just those in which the dish was observing the source.
+pub spec fn is_faithful(
+  causes: Timeline<Cause?>,
+  states: Timeline<State>,
+  assignment: Assignment,
+) -> Bool {
+  every second in assignment.span.from..assignment.span.to {
+    (causes.at(second) is none) == states.at(second).is_observing(assignment.source)
+  }
+}
+
 spec fn Due.cause(self, second: Second) -> Cause? {
   state = @states.at(second)
   if not state.is_logged { return :no_log }
@@ -142,6 +153,60 @@ spec fn Due.is_carried(self, second: Second) -> Bool {
     and @assignment.span.from <= end + 600
     and (previous.assignment.source != @assignment.source or previous.never_arrives())
     and every since in end..=second { @is_coming(since) or @pauses(since) }
+}
+
+// Whether the dish wasn't tracking an observation's source for this many seconds from its start.
+spec fn has_missed(states: Timeline<State>, late: LateArrival, seconds: Int) -> Bool {
+  every second: Second {
+    if late.span.from <= second < late.span.from + seconds {
+      not states.at(second).is_tracking(late.source)
+    }
+  }
+}
+
+// The next four are what `Follower.attend` claims of a second that's carried over, of the follower
+// as it was before the call. They name the harms, and don't restate `Due.is_carried`.
+
+// The nth second can only be carried over if the dish missed the first n of its previous
+// observation.
+spec fn Follower.had_missed_as_much(self, assignment: Assignment, second: Second) -> Bool {
+  @previous is some(previous) and has_missed(@states, previous, second + 1 - assignment.span.from)
+}
+
+// The delay is from the previous observation. It outlasts no long gap or long halt, and no second
+// in which the dish had no log, strayed or had caught up.
+spec fn Follower.delay_lasts_until(
+  self,
+  assignment: Assignment,
+  second: Second,
+  delay: CarryOver?,
+) -> Bool {
+  @attended.last() is some(blamed)
+    and delay?.from == blamed.name
+    and assignment.span.from - blamed.span.to <= 600
+    and every since in blamed.span.to..=second {
+      @states.at(since).is_logged
+        and (@states.at(since).pointing is not :idle or halt.halts_briefly(@states, since))
+        and not @due_at(assignment).strays(since)
+        and not tracks(@states.at(since), assignment.source)
+    }
+}
+
+// No delay is blamed on an observation that the dish had left by its end, unless it swallowed that
+// one.
+spec fn Follower.had_not_left_previous(self) -> Bool {
+  blamed = last_due(@states, @attended) else return true
+  aims_at(@states.at(blamed.assignment.span.to), blamed.assignment.source)
+    or halt.halts_briefly(@states, blamed.assignment.span.to)
+    or blamed.is_swallowed()
+}
+
+// No delay is blamed on an observation that had already brought the dish to this one's source.
+spec fn Follower.had_not_caught_up(self, assignment: Assignment) -> Bool {
+  blamed = @attended.last() else return true
+  every during in blamed.span.from..blamed.span.to {
+    if tracks(@states.at(during), blamed.source) { blamed.source != assignment.source }
+  }
 }
 
 // A report never passes on more seconds than it shows as late, carried over or lost to a fault in
