@@ -32,10 +32,9 @@ pub data CarryOver {
 // One station's part in one observation. A second with no cause is one that the station got.
 pub data Visit { causes: Timeline<Cause?>, carry_over: CarryOver? }
 
+// What the next observation needs to know of one that the dish was late for.
 data LateArrival {
-  name: Text,
-  source: Text,
-  span: Span,
+  assignment: Assignment,
   seconds: Size,        // How many of the observation's own seconds the dish was late in.
   is_still_late: Bool,  // Whether it was late in the last of them, so that the count goes on.
   can_stay: Bool,       // Whether it was then aimed at the source, or that second was carried over.
@@ -53,7 +52,7 @@ pub type Follower {
   backlog: Set<Text> = Set(),
   previous: LateArrival? = none,  // This is none unless it was late for its previous observation.
 }
-  claim if @previous is some(late) { has_missed(@states, late, late.seconds) }
+  claim if @previous is some(late) { has_missed(@states, late.assignment, late.seconds) }
   claim every source: Text { @backlog.has(source) == owes(@states, @attended, source) }
   claim is_record_of(@previous, last_due(@states, @attended))
 
@@ -84,34 +83,38 @@ pub fn Follower.attend(edit self, assignment: Assignment) -> Visit {
     }
   }
 
-  seconds_late = @seconds_late(assignment)
   carry_over = @carry_over(assignment)
-  carried = carry_over?.seconds else 0
-  causes = @causes_during(assignment, carried)
+  causes = @causes_during(assignment, carry_over?.seconds else 0)
   last = halt.stand_in(@states, assignment.span.to - 1)
-  is_still_late = @is_late(assignment, last)
+  late = @late_arrival(assignment, carry_over, last)
 
-  // If a brief halt covers the whole observation, `last` is before its start.
-  is_swallowed = max(last - assignment.span.from, 0) < carried
-  can_stay = is_swallowed or @states.at(last).target() == assignment.source
   if not @is_stuck(@states.at(last), assignment.source) { @backlog.clear() }
   @backlog.add(assignment.source)
   @attended = proof_only(@attended + [assignment])
-  @previous = if seconds_late > 0 or is_still_late {
-    LateArrival {
-      name: assignment.name,
-      source: assignment.source,
-      span: assignment.span,
-      seconds: seconds_late,
-      is_still_late,
-      can_stay,
-      began_at: carry_over?.began_at else assignment.name,
-    }
-  } else {
-    none
-  }
-
+  @previous = late
   Visit { causes, carry_over }
+}
+
+// Returns none if the dish wasn't late. `last` is the observation's last second, or its stand-in.
+fn Follower.late_arrival(
+  self,
+  assignment: Assignment,
+  carry_over: CarryOver?,
+  last: Second,
+) -> LateArrival? {
+  seconds = @seconds_late(assignment)
+  is_still_late = @is_late(assignment, last)
+  if seconds == 0 and not is_still_late { return none }
+
+  // If a brief halt covers the whole observation, `last` is before its start.
+  is_swallowed = max(last - assignment.span.from, 0) < (carry_over?.seconds else 0)
+  LateArrival {
+    assignment,
+    seconds,
+    is_still_late,
+    can_stay: is_swallowed or @states.at(last).target() == assignment.source,
+    began_at: carry_over?.began_at else assignment.name,
+  }
 }
 
 // This looks only at where the dish pointed, so a delay that a fault hides can still carry over.
@@ -136,7 +139,7 @@ fn Follower.seconds_late(self, assignment: Assignment) -> Size {
 // that one's end, but no more than it was late by.
 fn Follower.carry_over(self, assignment: Assignment) -> CarryOver? {
   claim if result is some(carry) {
-    @previous is some(previous) and has_missed(@states, previous, carry.seconds)
+    @previous is some(previous) and has_missed(@states, previous.assignment, carry.seconds)
   }
 
   claim if @is_free_for(assignment) {
@@ -147,24 +150,25 @@ fn Follower.carry_over(self, assignment: Assignment) -> CarryOver? {
   }
 
   previous = try @previous
-  if not previous.can_stay or assignment.span.from - previous.span.to > max_gap { return none }
+  blamed = previous.assignment
+  if not previous.can_stay or assignment.span.from - blamed.span.to > max_gap { return none }
 
   // If both are of one source, a dish that arrived for the first has already caught up.
-  if previous.source == assignment.source {
-    arrival = @states.first_second(previous.span, state => state.is_tracking(previous.source))
-    if arrival < previous.span.to { return none }
+  if blamed.source == assignment.source {
+    arrival = @states.first_second(blamed.span, state => state.is_tracking(blamed.source))
+    if arrival < blamed.span.to { return none }
   }
 
   spec ended = @due_at(@attended[@attended.size - 1])
   prove last_due(@states, @attended) is some(due) and identical(due.ended(), ended)
-  proof arrival_ends_lateness(ended, previous.span.to)
+  proof arrival_ends_lateness(ended, blamed.span.to)
 
-  most = @end_of_delay(previous.span.to, assignment) - assignment.span.from
+  most = @end_of_delay(blamed.span.to, assignment) - assignment.span.from
   if most <= 0 { return none }
-  late_after = if previous.is_still_late { @overrun(:lateness, previous, most) } else { 0 }
-  seconds = min(previous.seconds + late_after, @overrun(:stay, previous, most))
+  late_after = if previous.is_still_late { @overrun(:lateness, blamed, most) } else { 0 }
+  seconds = min(previous.seconds + late_after, @overrun(:stay, blamed, most))
   if seconds == 0 { return none }
-  CarryOver { seconds, from: previous.name, began_at: previous.began_at }
+  CarryOver { seconds, from: blamed.name, began_at: previous.began_at }
 }
 
 // The first second since `from` in which the dish had caught up, strayed, stopped for long or had
@@ -193,7 +197,7 @@ fn Follower.end_of_delay(self, from: Second, assignment: Assignment) -> Second {
 
 // How many seconds the dish kept this up for after its previous observation's end, up to `most`.
 // Brief halts don't count, so those seconds can reach past the end of its next observation.
-fn Follower.overrun(self, kind: Overrun, previous: LateArrival, most: Size) -> Size {
+fn Follower.overrun(self, kind: Overrun, previous: Assignment, most: Size) -> Size {
   proved require @attended.last() is some(last) and last.source == previous.source
 
   spec due = @due_at(@attended[@attended.size - 1])

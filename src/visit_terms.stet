@@ -156,10 +156,10 @@ spec fn Due.is_carried(self, second: Second) -> Bool {
 }
 
 // Whether the dish wasn't tracking an observation's source for this many seconds from its start.
-spec fn has_missed(states: Timeline<State>, late: LateArrival, seconds: Int) -> Bool {
+spec fn has_missed(states: Timeline<State>, assignment: Assignment, seconds: Int) -> Bool {
   every second: Second {
-    if late.span.from <= second < late.span.from + seconds {
-      not states.at(second).is_tracking(late.source)
+    if assignment.span.from <= second < assignment.span.from + seconds {
+      not states.at(second).is_tracking(assignment.source)
     }
   }
 }
@@ -170,7 +170,8 @@ spec fn has_missed(states: Timeline<State>, late: LateArrival, seconds: Int) -> 
 // The nth second can only be carried over if the dish missed the first n of its previous
 // observation.
 spec fn Follower.had_missed_as_much(self, assignment: Assignment, second: Second) -> Bool {
-  @previous is some(previous) and has_missed(@states, previous, second + 1 - assignment.span.from)
+  @previous is some(previous)
+    and has_missed(@states, previous.assignment, second + 1 - assignment.span.from)
 }
 
 // The delay is from the previous observation. It outlasts no long gap or long halt, and no second
@@ -267,9 +268,7 @@ spec fn Follower.due_at(self, assignment: Assignment) -> Due {
 spec fn is_record_of(kept: LateArrival?, previous: Due?) -> Bool {
   due = previous else return kept is none
   late = kept else return due.late_seconds() == 0 and not due.is_still_late()
-  late.name == due.assignment.name
-    and late.source == due.assignment.source
-    and late.span == due.assignment.span
+  late.assignment == due.assignment
     and late.seconds == due.late_seconds()
     and late.is_still_late == due.is_still_late()
     and late.can_stay == due.can_stay()
