@@ -88,7 +88,9 @@ pub fn Follower.attend(edit self, assignment: Assignment) -> Visit {
   last = halt.stand_in(@states, assignment.span.to - 1)
   late = @late_arrival(assignment, carry_over, last)
 
-  if not @is_stuck(@states.at(last), assignment.source) { @backlog.clear() }
+  // The dish has got past all its earlier sources, unless it ended on one that isn't this one's.
+  ending = @states.at(last)
+  if not @aims_at_backlog(ending) or ending.target() == assignment.source { @backlog.clear() }
   @backlog.add(assignment.source)
   @attended = proof_only(@attended + [assignment])
   @previous = late
@@ -128,11 +130,11 @@ fn Follower.seconds_late(self, assignment: Assignment) -> Size {
   spec due = @due_at(assignment)
   proof count_same(
     range_list(approach.from, approach.to),
-    second => @is_behind(@states.at(second), assignment.source),
+    second => @is_on_its_way(@states.at(second), assignment.source),
     second => due.is_late(second),
   )
   prove range_list(approach.to, assignment.span.to).count(second => due.is_late(second)) == 0
-  @states.count_seconds(approach, state => @is_behind(state, assignment.source))
+  @states.count_seconds(approach, state => @is_on_its_way(state, assignment.source))
 }
 
 // A dish that was late for its previous observation passes on the time for which it stayed past
@@ -183,7 +185,7 @@ fn Follower.end_of_delay(self, from: Second, assignment: Assignment) -> Second {
   while second < assignment.span.to {
     invariant every since in from..second { due.is_coming(since) or due.pauses(since) }
 
-    if @is_behind(@states.at(second), assignment.source) {
+    if @is_on_its_way(@states.at(second), assignment.source) {
       second = @states.next_change(second, assignment.span.to)
     } else if @is_paused(second, assignment.source) {
       second += 1
@@ -209,8 +211,8 @@ fn Follower.overrun(self, kind: Overrun, previous: Assignment, most: Size) -> Si
 
     state = @states.at(second)
     keeps_on = match kind {
-      :lateness => @is_behind(state, previous.source)
-      :stay => @is_on_backlog(state)
+      :lateness => @is_on_its_way(state, previous.source)
+      :stay => @aims_at_backlog(state)
     }
 
     if keeps_on {
@@ -252,7 +254,7 @@ fn Follower.causes_during(self, assignment: Assignment, carried: Size) -> Timeli
     }
 
     state = @states.at(second)
-    is_late = second < arrival and @is_behind(state, assignment.source)
+    is_late = second < arrival and @is_on_its_way(state, assignment.source)
     is_carried = second < carried_until
     causes.set_from(second, cause_of(state, assignment.source, reason_away(is_late, is_carried)))
     second = @states.next_change(second, if is_carried { carried_until } else { span.to })
@@ -282,14 +284,21 @@ fn Follower.arrival(self, assignment: Assignment) -> Second {
   @states.first_second(assignment.span, state => state.is_tracking(assignment.source))
 }
 
+// Whether the dish is on its way in this second, and has yet to arrive for the observation.
 fn Follower.is_late(self, assignment: Assignment, second: Second) -> Bool {
-  @is_behind(@states.at(second), assignment.source) and second < @arrival(assignment)
+  @is_on_its_way(@states.at(second), assignment.source) and second < @arrival(assignment)
 }
 
-// Whether the dish is following the schedule but isn't on `source` yet.
-fn Follower.is_behind(self, state: State, source: Str) -> Bool {
-  if @has_strayed(state, source) { return false }
-  @is_held_up(state, source) or (state.target() == source and not state.is_tracking(source))
+// Whether the dish is following the schedule but isn't on `source`: it's turning to that source, or
+// is still busy with an earlier one.
+fn Follower.is_on_its_way(self, state: State, source: Str) -> Bool {
+  if @has_strayed(state, source) or state.is_tracking(source) { return false }
+  state.target() == source or @aims_at_backlog(state)
+}
+
+// Whether the dish is turning to or tracking a source that it may still be busy with.
+fn Follower.aims_at_backlog(self, state: State) -> Bool {
+  state.target() is some(target) and @backlog.has(target)
 }
 
 // Whether the second is passed over. A brief halt doesn't excuse straying in the same second.
@@ -300,18 +309,4 @@ fn Follower.is_paused(self, second: Second, source: Str) -> Bool {
 // Whether part of a second went to something other than `source` or an earlier observation's.
 fn Follower.has_strayed(self, state: State, source: Str) -> Bool {
   state.also_aimed_at.any(other => other != source and not @backlog.has(other))
-}
-
-// Whether an earlier observation is keeping the dish from `source`.
-fn Follower.is_held_up(self, state: State, source: Str) -> Bool {
-  @is_on_backlog(state) and not state.is_tracking(source)
-}
-
-fn Follower.is_on_backlog(self, state: State) -> Bool {
-  state.target() is some(target) and @backlog.has(target)
-}
-
-// Whether the dish is still busy with an earlier source than `source`.
-fn Follower.is_stuck(self, state: State, source: Str) -> Bool {
-  @is_on_backlog(state) and state.target() != source
 }
