@@ -2,15 +2,15 @@
 part fault_terms
 
 import ./input { Instant }
+import ./log_entry { Entry }
 import ./seconds { Second }
-import ./station_log { Entry }
 import ./timeline { Timeline }
 
 pub data Fault { name: Text, opened: Instant }
 
 // Gives each second that a log covers the fault that was opened first, of those that spoiled it.
 pub fn by_second(entries: [Entry]) -> Timeline<Fault?> {
-  proved require station_log.is_in_order(entries)
+  proved require log_entry.is_in_order(entries)
   claim every second: Second { is_first(result.at(second), entries, second) }
 
   var faults = Timeline.new<Fault?>(none)

@@ -1,4 +1,5 @@
 import ./samples { log_of }
+import ./station_log
 
 // Draws the first eight seconds, each as the name of its fault.
 fn picture(entries: Str) -> Text {

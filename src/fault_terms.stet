@@ -14,7 +14,7 @@ pub spec fn is_first(found: Fault?, entries: [Entry], second: Second) -> Bool {
 
 // Whether an entry logs a fault that spoils this second before it's cleared.
 pub spec fn lasts_into(entries: [Entry], index: Int, second: Second) -> Bool {
-  station_log.covers(entries, second)
+  log_entry.covers(entries, second)
     and entries.get(index) is some(entry)
     and entry.event is :fault(name)
     and entry.at.second <= second

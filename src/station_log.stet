@@ -3,7 +3,11 @@ part station_log_terms
 
 import ./dish { Event, Pointing, State }
 import ./fault { Fault }
-import ./input { Instant, Mistake, read_instant, read_name }
+import ./input { Mistake, read_instant, read_name }
+import ./log_entry {
+  Entry, events_in, filter_is_slice, gives, is_in_order, is_open_after, is_recording_after,
+  pointing_after, shows_observing, spoils, state_after,
+}
 import ./seconds { Second }
 import ./timeline { Timeline }
 
@@ -30,8 +34,6 @@ pub type StationLog {
   claim every second: Second {
     (@faults.at(second) is not none) == @states.at(second).has_fault
   }
-
-pub data Entry { line: Int, at: Instant, event: Event }
 
 pub fn read(text: Str) -> StationLog {
   // No line is skipped. Apart from blank lines and comments, one names the station, and each of
