@@ -1,3 +1,5 @@
+import ./input { Mistake, read_instant }
+
 // Each line starts with its seconds within the first minute of 1970, as in "05.5 idle".
 fn log_of(lines: [Str]) -> Text {
   "station Ht\n"
