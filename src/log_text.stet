@@ -51,6 +51,10 @@ fn read_station(text: Str, line: Int) -> Text {
   read_name(name, "station", line)
 }
 
+// The first word of an event. Reading an event and finding a torn line both go by this one list, so
+// that no event can be read that could hide in a torn line.
+type Verb = turn | track | idle | record | fault | clear | note
+
 fn read_entry(text: Str, line: Int) -> Entry {
   words = text.words().list()
   check_not_torn(words[1..], line)
@@ -61,17 +65,13 @@ fn read_entry(text: Str, line: Int) -> Entry {
 // for free words.
 fn check_not_torn(words: [Str], line: Int) {
   for i in 1..words.size {
-    if begins_event(words[i]) and input.ends_with_time(words[i - 1]) {
+    if Verb.from_name(words[i]) is not none and input.ends_with_time(words[i - 1]) {
       fail Mistake {
         line,
         message: "the entry has another entry in it, so a line break may be missing",
       }
     }
   }
-}
-
-fn begins_event(word: Str) -> Bool {
-  word is "turn" | "track" | "idle" | "record" | "fault" | "clear" | "note"
 }
 
 fn read_event(words: [Str], line: Int) -> Event {
@@ -84,20 +84,26 @@ fn read_event(words: [Str], line: Int) -> Event {
     result is :clear(name) and names_fault(word, name)
   }
 
-  match words {
-    ["turn", source] => :turn(read_name(source, "source", line))
-    ["track", source] => :track(read_name(source, "source", line))
-    ["idle"] => :idle
-    ["record", "on"] => :record_on
-    ["record", "off"] => :record_off
-    ["fault", name, ..] => :fault(read_fault_name(name, line))
-    ["clear", name, ..] => :clear(read_fault_name(name, line))
-    ["note", ..] => :note
-    else => fail Mistake {
-      line,
-      message: "expected turn SOURCE, track SOURCE, idle, record on, record off, fault NAME, "
-        + "clear NAME or note after the time",
-    }
+  [first, ..] = words else fail unknown_event(line)
+  verb = Verb.from_name(first) else fail unknown_event(line)
+  match (verb, words[1..]) {
+    (:turn, [source]) => :turn(read_name(source, "source", line))
+    (:track, [source]) => :track(read_name(source, "source", line))
+    (:idle, []) => :idle
+    (:record, ["on"]) => :record_on
+    (:record, ["off"]) => :record_off
+    (:fault, [name, ..]) => :fault(read_fault_name(name, line))
+    (:clear, [name, ..]) => :clear(read_fault_name(name, line))
+    (:note, _) => :note
+    else => fail unknown_event(line)
+  }
+}
+
+fn unknown_event(line: Int) -> Mistake {
+  Mistake {
+    line,
+    message: "expected turn SOURCE, track SOURCE, idle, record on, record off, fault NAME, "
+      + "clear NAME or note after the time",
   }
 }
 
