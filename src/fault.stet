@@ -17,11 +17,15 @@ pub fn by_second(entries: [Entry]) -> Timeline<Fault?> {
   if entries.is_empty() { return faults }
   log_end = entries[entries.size - 1].at.second
   ends = ends_of_faults(entries, log_end)
-  var done = min(entries[0].at.rounded_up(), log_end)
+
+  // Faults come in the order that they were logged, and each spoils an unbroken run of seconds. So
+  // an older fault keeps all of its run, and a newer one gets only what's left after that. Keeping
+  // just where the last run ended makes this one pass, however many faults are open at once.
+  var settled_until = min(entries[0].at.rounded_up(), log_end)
   for index, entry in entries {
-    invariant min(entries[0].at.rounded_up(), log_end) <= done <= log_end
+    invariant min(entries[0].at.rounded_up(), log_end) <= settled_until <= log_end
     invariant every second: Second {
-      if second < done {
+      if second < settled_until {
         is_first(faults.at(second), entries, second)
       } else {
         every i in 0..index { not lasts_into(entries, i, second) }
@@ -29,15 +33,15 @@ pub fn by_second(entries: [Entry]) -> Timeline<Fault?> {
     }
 
     :fault(name) = entry.event else continue
-    from = max(entry.at.second, done)
+    from = max(entry.at.second, settled_until)
     to = min(ends[index], log_end)
     if from >= to { continue }
-    if done < from { faults.set_from(done, none) }
+    if settled_until < from { faults.set_from(settled_until, none) }
     faults.set_from(from, Fault { name, opened: entry.at })
-    done = to
+    settled_until = to
   }
 
-  faults.set_from(done, none)
+  faults.set_from(settled_until, none)
   faults
 }
 

@@ -57,6 +57,9 @@ pub fn read_instant(text: Str, line: Int) -> Instant {
   }
 
   (second, nanos) = stamp.to_parts()
+
+  // The parser turns a leap second into the next one, so only the text still shows it. Any text
+  // that it accepts begins like 2016-12-31T23:59:60, with the seconds in this place.
   is_leap = text[17..19] == "60"
   Instant { second, nanos: if is_leap { nanos - nanos_per_second } else { nanos } }
 }
