@@ -2,7 +2,7 @@
 import tasks
 import ./input { Mistake }
 import ./schedule
-import ./session_report
+import ./report
 import ./station_log
 
 const example_csv: [u8] = embed "../example/schedule.csv"
@@ -22,7 +22,7 @@ fn rebuild_all(schedule_file: [u8], log_file: [u8]) {
   plan = schedule.read(input.decode(schedule_file)) catch Mistake(_) { return }
   log = station_log.read(input.decode(log_file)) catch Mistake(_) { return }
   faults = Map.of_pairs([(log.station, log.faults)])
-  session_report.write(plan, Map.of_pairs([(log.station, log.states)]), faults, false, _ => {})
+  report.write(plan, Map.of_pairs([(log.station, log.states)]), faults, false, _ => {})
 }
 
 test "damaged input doesn't crash or hang the program" (position: u16, new_byte: u8?) {

@@ -8,7 +8,7 @@ import ./charges { Faults }
 import ./input { Mistake }
 import ./schedule { Schedule }
 import ./session { Logs }
-import ./session_report
+import ./report
 import ./station_log
 
 // Finds when each pair of dishes was really recording the same source, and why the rest was lost.
@@ -89,13 +89,7 @@ fn run(options: Options) {
   to_charge = if options.faults { faults } else { none }
   io.with_stdout(print => {
     // A plain `logs` would be copied here, which takes half as much memory again.
-    session_report.write(
-      plan,
-      replace(edit logs, Map()),
-      to_charge,
-      options.summary,
-      text => print(text),
-    )
+    report.write(plan, replace(edit logs, Map()), to_charge, options.summary, text => print(text))
   })
 }
 

@@ -1,51 +1,84 @@
-// Writes out what became of each observation.
-import ./overlap { Stretch }
-import ./schedule { Observation }
-import ./seconds { time_of_day, timestamp }
-import ./session { Rebuilt }
+// Takes a session through its whole schedule, and writes each part of the report when it's ready.
+import ./charges { Charges, Faults }
+import ./observation_text
+import ./schedule { Observation, Schedule }
+import ./session { Logs, Rebuilt, Session }
+import ./tally { Tally }
+import ./totals { Totals }
 
-pub fn pair_name(first: Str, second: Str) -> Text { "{first}/{second}" }
-
-pub fn describe(observation: Observation, rebuilt: Rebuilt) -> Text {
-  span = observation.span
-  var text = "Observation {observation.name}: {observation.source} at {timestamp(span.from)}"
-    + " for {span.size()} s\n"
-  if observation.parts.any(part => part.span != span) { text.add(parts_line(observation)) }
-  width = "{span.size()}".size
-  for pair in rebuilt.pairs {
-    first = observation.parts[pair.first].station
-    second = observation.parts[pair.second].station
-    tally = pair.overlap.tally
-    text.add("  {pair_name(first, second)}: {tally.usable} s usable, {tally.lost()} s lost\n")
-    if tally.lost() == 0 { continue }
-    for stretch in pair.overlap.stretches {
-      times = "{time_of_day(stretch.span.from)}-{time_of_day(stretch.span.to)}"
-      size = "{stretch.span.size()}".pad_start(width)
-      text.add("    {times}  {size} s  {outcome(stretch, first, second)}\n")
+// The table by fault is left out if `faults` is none.
+pub fn write<E>(
+  plan: Schedule,
+  take logs: Logs,
+  faults: Faults?,
+  only_totals: Bool,
+  print: fn(Str) fails E,
+) {
+  // What's printed of an observation comes from each station's own log and earlier observations.
+  claim before observation_text.describe(shown, found) {
+    any at, scheduled in plan.observations {
+      shown == scheduled and found.is_true_to(old logs, plan.observations[..at], shown)
     }
   }
 
-  text + "\n"
+  // The totals that are printed are those of the whole schedule.
+  claim before Totals.text(shown, _) { are_totals_of(shown, plan.observations, old logs) }
+
+  // The rows by fault add up to the seconds that were lost under that cause.
+  claim before Totals.text(shown, rows) {
+    rows.sum(row => row.seconds) == if faults is none { 0 } else { shown.total.lost_to(:fault) }
+  }
+
+  var session = Session.new(plan.stations, logs), totals = Totals.new(), charges = Charges.new()
+  for index, observation in plan.observations {
+    invariant identical(session.logs, old logs) and session.done == plan.observations[..index]
+    invariant are_totals_of(totals, plan.observations[..index], old logs)
+    invariant charges.total() == if faults is none { 0 } else { totals.total.lost_to(:fault) }
+
+    spec earlier = plan.observations[..index]
+    rebuilt = session.rebuild(observation)
+    spec before = totals
+    totals.add(observation, rebuilt)
+    proof totals_grow(before, totals, rebuilt, old logs, earlier, observation)
+    if faults is some(logged) { charges.add(logged, observation, rebuilt.pairs) }
+    if not only_totals { print(observation_text.describe(observation, rebuilt)) }
+  }
+
+  print(totals.text(charges.ranked()))
 }
 
-fn parts_line(observation: Observation) -> Text {
-  start = observation.span.from
-  parts =
-    observation.parts.map(part => "{part.station} {part.span.from - start}-{part.span.to - start}")
-  "  Parts: {parts.join(", ")}\n"
-}
-
-fn outcome(stretch: Stretch, first: Str, second: Str) -> Text {
-  cause = stretch.cause() else return "usable"
-  match (stretch.first, stretch.second) {
-    (some(a), some(b)) => if a == b {
-      "{cause.label} at both"
-    } else if a == cause {
-      "{a.label} at {first} (also {b.label} at {second})"
-    } else {
-      "{b.label} at {second} (also {a.label} at {first})"
+// Whether the total has the seconds of these observations, and each pair's row has those that were
+// scheduled for it, of which the usable ones are those that both its dishes observed.
+spec fn are_totals_of(totals: Totals, observations: [Observation], logs: Logs) -> Bool {
+  totals.total.scheduled == observations.sum(observation => observation.pair_seconds())
+    and every a: Text {
+      every b: Text { is_row_of(totals.row(a, b), a, b, observations, logs) }
     }
-    (some(_), none) => "{cause.label} at {first}"
-    else => "{cause.label} at {second}"
+}
+
+spec fn is_row_of(row: Tally, a: Text, b: Text, observations: [Observation], logs: Logs) -> Bool {
+  row.scheduled == observations.sum(observation => observation.pair_span(a, b)?.size() else 0)
+    and row.usable
+      == observations.sum(observation => session.usable_seconds(logs, a, b, observation))
+}
+
+proof fn totals_grow(
+  before: Totals,
+  after: Totals,
+  rebuilt: Rebuilt,
+  logs: Logs,
+  earlier: [Observation],
+  observation: Observation,
+) {
+  require are_totals_of(before, earlier, logs), after.has_added(before, observation, rebuilt.pairs)
+  require rebuilt.is_true_to(logs, earlier, observation), observation.is_well_formed()
+  claim are_totals_of(after, earlier + [observation], logs)
+
+  prove every a: Text {
+    every b: Text {
+      is_row_of(after.row(a, b), a, b, earlier + [observation], logs)
+    }
+  } by {
+    session.pair_has_its_seconds(rebuilt, logs, earlier, observation, a, b)
   }
 }

@@ -2,7 +2,7 @@
 import unicode { Align }
 import ./charges { Charge }
 import ./overlap
-import ./report { pair_name }
+import ./observation_text { pair_name }
 import ./schedule { Observation, Part }
 import ./session { Pair, Rebuilt }
 import ./tally { Tally }
@@ -19,7 +19,7 @@ fn Casualties.lost_count(self) -> Int { @lost.map((_, pairs) => pairs.size).sum(
 // The seconds that one station lost by being late for one observation.
 data Delay { station: Text, observation: Text, own: Int, carried: Int, carry_over: CarryOver? }
 
-pub type Summary {
+pub type Totals {
   pub readonly total: Tally,
   by_pair: Map<(Text, Text), Tally> = Map(),
   // Each lost second is in just one of these two.
@@ -42,15 +42,15 @@ pub type Summary {
   }
   claim @lost_alone.values().sum(row => row.lost()) + @lost_by_both.lost() == @total.lost()
 
-pub spec fn Summary.row(self, a: Text, b: Text) -> Tally { @by_pair.get((a, b)) else Tally.new() }
+pub spec fn Totals.row(self, a: Text, b: Text) -> Tally { @by_pair.get((a, b)) else Tally.new() }
 
-pub fn Summary.new() -> Summary {
+pub fn Totals.new() -> Totals {
   claim result.total.scheduled == 0
   claim every a: Text {
     every b: Text { result.row(a, b).scheduled == 0 }
   }
 
-  Summary {
+  Totals {
     total: Tally.new(),
     lost_by_both: Tally.new(),
     casualties: Cause.all.map(_ => Casualties {}),
@@ -58,9 +58,9 @@ pub fn Summary.new() -> Summary {
 }
 
 // Whether the total and each pair's row have grown by just the seconds of `pairs`.
-pub spec fn Summary.has_added(
+pub spec fn Totals.has_added(
   self,
-  before: Summary,
+  before: Totals,
   observation: Observation,
   pairs: [Pair],
 ) -> Bool {
@@ -79,7 +79,7 @@ pub spec fn Summary.has_added(
     }
 }
 
-pub fn Summary.add(edit self, observation: Observation, rebuilt: Rebuilt) {
+pub fn Totals.add(edit self, observation: Observation, rebuilt: Rebuilt) {
   claim @has_added(old self, observation, rebuilt.pairs)
 
   for index, pair in rebuilt.pairs {
@@ -101,7 +101,7 @@ pub fn Summary.add(edit self, observation: Observation, rebuilt: Rebuilt) {
   for index, visit in rebuilt.visits { @add_visit(observation, observation.parts[index], visit) }
 }
 
-fn Summary.add_visit(edit self, observation: Observation, part: Part, visit: Visit) {
+fn Totals.add_visit(edit self, observation: Observation, part: Part, visit: Visit) {
   tally = Tally.of(visit.causes, part.span)
   own = tally.lost_to(:late)
   carried = tally.lost_to(:carried_over)
@@ -116,7 +116,7 @@ fn Summary.add_visit(edit self, observation: Observation, part: Part, visit: Vis
   })
 }
 
-fn Summary.add_pair(edit self, observation: Observation, pair: Pair) {
+fn Totals.add_pair(edit self, observation: Observation, pair: Pair) {
   claim @has_added(old self, observation, [pair])
 
   first = observation.parts[pair.first].station
@@ -156,7 +156,7 @@ fn Summary.add_pair(edit self, observation: Observation, pair: Pair) {
   }
 }
 
-pub fn Summary.text(self, charges: [Charge]) -> Text {
+pub fn Totals.text(self, charges: [Charge]) -> Text {
   [
     @late_arrivals(),
     @lost_pairs(),
@@ -170,7 +170,7 @@ pub fn Summary.text(self, charges: [Charge]) -> Text {
     .join("\n")
 }
 
-fn Summary.headline(self) -> Text {
+fn Totals.headline(self) -> Text {
   cut_short = @casualties.sum(casualties => casualties.cut_short)
   lost = @casualties.sum(casualties => casualties.lost_count())
   pairs = @complete_pairs + cut_short + lost
@@ -186,7 +186,7 @@ fn usable_share(tally: Tally) -> Text {
   "{tenths / 10}.{tenths % 10}%"
 }
 
-fn Summary.late_arrivals(self) -> Text {
+fn Totals.late_arrivals(self) -> Text {
   var rows = List<List<Text>>()
   for delay in @delays.sorted_by(delay => delay.station[..]) {
     var row: List<Text> = [delay.station, delay.observation, "{delay.own}", "{delay.carried}"]
@@ -202,7 +202,7 @@ fn Summary.late_arrivals(self) -> Text {
   )
 }
 
-fn Summary.lost_pairs(self) -> Text {
+fn Totals.lost_pairs(self) -> Text {
   var rows = List<List<Text>>()
   for cause in Cause.all {
     for observation, pairs in @casualties[Int(cause)].lost {
@@ -213,7 +213,7 @@ fn Summary.lost_pairs(self) -> Text {
   section("Pairs with nothing usable", ["cause", "observation", "pairs"], [], rows)
 }
 
-fn Summary.pair_table(self) -> Text {
+fn Totals.pair_table(self) -> Text {
   rows = @by_pair.entry_list().sorted_by(entry => entry.key).map(entry => {
     tally = entry.value
     name = pair_name(entry.key.0, entry.key.1)
@@ -225,7 +225,7 @@ fn Summary.pair_table(self) -> Text {
   number_section("Seconds by pair", headings + @loss_headings(), rows)
 }
 
-fn Summary.station_table(self) -> Text {
+fn Totals.station_table(self) -> Text {
   var losers = @lost_alone.map((station, tally) => (copy station, tally))
   losers.sort_by(((station, _)) => station[..])
   if @lost_by_both.lost() > 0 { losers.push(("both of a pair", @lost_by_both)) }
@@ -234,7 +234,7 @@ fn Summary.station_table(self) -> Text {
   number_section("Seconds that pairs lost, by station", headings + @loss_headings(), rows)
 }
 
-fn Summary.cause_table(self) -> Text {
+fn Totals.cause_table(self) -> Text {
   var rows = List<List<Text>>()
   for cause in @causes() {
     casualties = @casualties[Int(cause)]
@@ -264,15 +264,15 @@ fn fault_table(charges: [Charge]) -> Text {
 }
 
 // Only the causes that cost this session something get a row or a column.
-fn Summary.causes(self) -> List<Cause> { Cause.all.filter(cause => @total.lost_to(cause) > 0) }
+fn Totals.causes(self) -> List<Cause> { Cause.all.filter(cause => @total.lost_to(cause) > 0) }
 
-fn Summary.loss_headings(self) -> List<Text> {
+fn Totals.loss_headings(self) -> List<Text> {
   var headings: List<Text> = ["lost"]
   for cause in @causes() { headings.push(cause.label) }
   headings
 }
 
-fn Summary.loss_cells(self, tally: Tally) -> List<Text> {
+fn Totals.loss_cells(self, tally: Tally) -> List<Text> {
   var cells: List<Text> = ["{tally.lost()}"]
   for cause in @causes() { cells.push("{tally.lost_to(cause)}") }
   cells

@@ -1,84 +1,0 @@
-// Takes a session through its whole schedule, and writes each part of the report when it's ready.
-import ./charges { Charges, Faults }
-import ./report
-import ./schedule { Observation, Schedule }
-import ./session { Logs, Rebuilt, Session }
-import ./summary { Summary }
-import ./tally { Tally }
-
-// The table by fault is left out if `faults` is none.
-pub fn write<E>(
-  plan: Schedule,
-  take logs: Logs,
-  faults: Faults?,
-  only_totals: Bool,
-  print: fn(Str) fails E,
-) {
-  // What's printed of an observation comes from each station's own log and earlier observations.
-  claim before report.describe(shown, found) {
-    any at, scheduled in plan.observations {
-      shown == scheduled and found.is_true_to(old logs, plan.observations[..at], shown)
-    }
-  }
-
-  // The totals that are printed are those of the whole schedule.
-  claim before Summary.text(totals, _) { are_totals_of(totals, plan.observations, old logs) }
-
-  // The rows by fault add up to the seconds that were lost under that cause.
-  claim before Summary.text(totals, rows) {
-    rows.sum(row => row.seconds) == if faults is none { 0 } else { totals.total.lost_to(:fault) }
-  }
-
-  var session = Session.new(plan.stations, logs), summary = Summary.new(), charges = Charges.new()
-  for index, observation in plan.observations {
-    invariant identical(session.logs, old logs) and session.done == plan.observations[..index]
-    invariant are_totals_of(summary, plan.observations[..index], old logs)
-    invariant charges.total() == if faults is none { 0 } else { summary.total.lost_to(:fault) }
-
-    spec earlier = plan.observations[..index]
-    rebuilt = session.rebuild(observation)
-    spec before = summary
-    summary.add(observation, rebuilt)
-    proof totals_grow(before, summary, rebuilt, old logs, earlier, observation)
-    if faults is some(logged) { charges.add(logged, observation, rebuilt.pairs) }
-    if not only_totals { print(report.describe(observation, rebuilt)) }
-  }
-
-  print(summary.text(charges.ranked()))
-}
-
-// Whether the total has the seconds of these observations, and each pair's row has those that were
-// scheduled for it, of which the usable ones are those that both its dishes observed.
-spec fn are_totals_of(summary: Summary, observations: [Observation], logs: Logs) -> Bool {
-  summary.total.scheduled == observations.sum(observation => observation.pair_seconds())
-    and every a: Text {
-      every b: Text { is_row_of(summary.row(a, b), a, b, observations, logs) }
-    }
-}
-
-spec fn is_row_of(row: Tally, a: Text, b: Text, observations: [Observation], logs: Logs) -> Bool {
-  row.scheduled == observations.sum(observation => observation.pair_span(a, b)?.size() else 0)
-    and row.usable
-      == observations.sum(observation => session.usable_seconds(logs, a, b, observation))
-}
-
-proof fn totals_grow(
-  before: Summary,
-  after: Summary,
-  rebuilt: Rebuilt,
-  logs: Logs,
-  earlier: [Observation],
-  observation: Observation,
-) {
-  require are_totals_of(before, earlier, logs), after.has_added(before, observation, rebuilt.pairs)
-  require rebuilt.is_true_to(logs, earlier, observation), observation.is_well_formed()
-  claim are_totals_of(after, earlier + [observation], logs)
-
-  prove every a: Text {
-    every b: Text {
-      is_row_of(after.row(a, b), a, b, earlier + [observation], logs)
-    }
-  } by {
-    session.pair_has_its_seconds(rebuilt, logs, earlier, observation, a, b)
-  }
-}
