@@ -2,9 +2,7 @@
 import ./overlap { Stretch }
 import ./schedule { Observation }
 import ./seconds { time_of_day, timestamp }
-import ./session { Rebuilt }
-
-pub fn pair_name(first: Str, second: Str) -> Text { "{first}/{second}" }
+import ./session { Rebuilt, pair_name }
 
 pub fn describe(observation: Observation, rebuilt: Rebuilt) -> Text {
   span = observation.span

@@ -5,6 +5,7 @@ import ./schedule { Observation, Schedule }
 import ./session { Logs, Rebuilt, Session }
 import ./tally { Tally }
 import ./totals { Totals }
+import ./totals_text
 
 // The table by fault is left out if `faults` is none.
 pub fn write<E>(
@@ -22,10 +23,10 @@ pub fn write<E>(
   }
 
   // The totals that are printed are those of the whole schedule.
-  claim before Totals.text(shown, _) { are_totals_of(shown, plan.observations, old logs) }
+  claim before totals_text.describe(shown, _) { are_totals_of(shown, plan.observations, old logs) }
 
   // The rows by fault add up to the seconds that were lost under that cause.
-  claim before Totals.text(shown, rows) {
+  claim before totals_text.describe(shown, rows) {
     rows.sum(row => row.seconds) == if faults is none { 0 } else { shown.total.lost_to(:fault) }
   }
 
@@ -44,7 +45,7 @@ pub fn write<E>(
     if not only_totals { print(observation_text.describe(observation, rebuilt)) }
   }
 
-  print(totals.text(charges.ranked()))
+  print(totals_text.describe(totals, charges.ranked()))
 }
 
 // Whether the total has the seconds of these observations, and each pair's row has those that were

@@ -11,6 +11,8 @@ import ./visit { Cause, Due, Follower, Visit }
 // `first` and `second` are positions among the observation's parts, and `first` is the lower.
 pub data Pair { first: Size, second: Size, overlap: Overlap }
 
+pub fn pair_name(first: Str, second: Str) -> Text { "{first}/{second}" }
+
 // There's a visit for each of the observation's parts, in the same order.
 pub data Rebuilt { visits: List<Visit>, pairs: List<Pair> }
 
