@@ -1,17 +1,9 @@
 // Adds up a session's observations.
-import ./overlap
+import ./overlap { Stretch }
 import ./schedule { Observation, Part }
 import ./session { Pair, Rebuilt, pair_name }
 import ./tally { Tally }
 import ./visit { CarryOver, Cause, Visit }
-
-// The pairs whose largest loss had one cause.
-pub data Casualties {
-  cut_short: Int = 0,
-  lost: Map<Text, List<Text>> = Map(),  // The names of those with nothing usable, by observation.
-}
-
-pub fn Casualties.lost_count(self) -> Int { @lost.map((_, pairs) => pairs.size).sum() }
 
 // The seconds that one station lost by being late for one observation.
 pub data Delay { station: Text, observation: Text, own: Int, carried: Int, carry_over: CarryOver? }
@@ -19,11 +11,8 @@ pub data Delay { station: Text, observation: Text, own: Int, carried: Int, carry
 pub type Totals {
   pub readonly total: Tally,
   pub readonly by_pair: Map<(Text, Text), Tally> = Map(),
-  // Each lost second is in just one of these two.
-  pub readonly lost_alone: Map<Text, Tally> = Map(),
-  pub readonly lost_by_both: Tally,
-  pub readonly complete_pairs: Int = 0,
-  pub readonly casualties: List<Casualties>,  // One for each cause.
+  pub readonly by_station: StationLosses,
+  pub readonly outcomes: Outcomes,
   pub readonly delays: List<Delay> = [],
 }
   // The rows by pair add up to the total, in every column.
@@ -33,11 +22,8 @@ pub type Totals {
     @by_pair.values().sum(row => row.lost_to(cause)) == @total.lost_to(cause)
   }
   // So do the rows by station, with "both of a pair".
-  claim every cause: Cause {
-    @lost_alone.values().sum(row => row.lost_to(cause)) + @lost_by_both.lost_to(cause)
-      == @total.lost_to(cause)
-  }
-  claim @lost_alone.values().sum(row => row.lost()) + @lost_by_both.lost() == @total.lost()
+  claim every cause: Cause { @by_station.lost_to(cause) == @total.lost_to(cause) }
+  claim @by_station.lost() == @total.lost()
 
 pub spec fn Totals.row(self, a: Text, b: Text) -> Tally { @by_pair.get((a, b)) else Tally.new() }
 
@@ -49,8 +35,8 @@ pub fn Totals.new() -> Totals {
 
   Totals {
     total: Tally.new(),
-    lost_by_both: Tally.new(),
-    casualties: Cause.all.map(_ => Casualties {}),
+    by_station: StationLosses { both: Tally.new() },
+    outcomes: Outcomes { casualties: Cause.all.map(_ => Casualties {}) },
   }
 }
 
@@ -98,6 +84,18 @@ pub fn Totals.add(edit self, observation: Observation, rebuilt: Rebuilt) {
   for index, visit in rebuilt.visits { @add_visit(observation, observation.parts[index], visit) }
 }
 
+fn Totals.add_pair(edit self, observation: Observation, pair: Pair) {
+  claim @has_added(old self, observation, [pair])
+
+  first = observation.parts[pair.first].station
+  second = observation.parts[pair.second].station
+  tally = pair.overlap.tally
+  @total.add(tally)
+  @by_pair.get_or_insert((first, second), Tally.new()).add(tally)
+  @by_station.add(first, second, pair.overlap.stretches)
+  @outcomes.add(observation.name, first, second, tally)
+}
+
 fn Totals.add_visit(edit self, observation: Observation, part: Part, visit: Visit) {
   tally = Tally.of(visit.causes, part.span)
   own = tally.lost_to(:late)
@@ -113,42 +111,62 @@ fn Totals.add_visit(edit self, observation: Observation, part: Part, visit: Visi
   })
 }
 
-fn Totals.add_pair(edit self, observation: Observation, pair: Pair) {
-  claim @has_added(old self, observation, [pair])
+// The seconds that pairs lost, by who lost them. Each is in just one of these rows.
+pub data StationLosses { alone: Map<Text, Tally> = Map(), both: Tally }
 
-  first = observation.parts[pair.first].station
-  second = observation.parts[pair.second].station
-  tally = pair.overlap.tally
-  @total.add(tally)
-  @by_pair.get_or_insert((first, second), Tally.new()).add(tally)
+spec fn StationLosses.lost_to(self, cause: Cause) -> Int {
+  @alone.values().sum(row => row.lost_to(cause)) + @both.lost_to(cause)
+}
 
-  stretches = pair.overlap.stretches
+spec fn StationLosses.lost(self) -> Int { @alone.values().sum(row => row.lost()) + @both.lost() }
+
+fn StationLosses.add(edit self, first: Text, second: Text, stretches: [Stretch]) {
+  claim every cause: Cause {
+    @lost_to(cause) == (old self).lost_to(cause) + overlap.lost_in(stretches, cause)
+  }
+
+  claim @lost() == (old self).lost() + overlap.all_lost_in(stretches)
+
   for index, stretch in stretches {
     invariant every each: Cause {
-      @lost_alone.values().sum(row => row.lost_to(each)) + @lost_by_both.lost_to(each)
-        == (old @total).lost_to(each) + overlap.lost_in(stretches[..index], each)
+      @lost_to(each) == (old self).lost_to(each) + overlap.lost_in(stretches[..index], each)
     }
 
-    invariant @lost_alone.values().sum(row => row.lost()) + @lost_by_both.lost()
-      == (old @total).lost() + overlap.all_lost_in(stretches[..index])
+    invariant @lost() == (old self).lost() + overlap.all_lost_in(stretches[..index])
 
     cause = stretch.cause() else continue
     if stretch.first is not none and stretch.second is not none {
-      @lost_by_both.count(cause, stretch.span.size())
+      @both.count(cause, stretch.span.size())
     } else {
       station = if stretch.first is none { second } else { first }
-      @lost_alone.get_or_insert(station, Tally.new()).count(cause, stretch.span.size())
+      @alone.get_or_insert(station, Tally.new()).count(cause, stretch.span.size())
     }
   }
+}
 
+// Which pairs were complete, cut short or lost.
+pub data Outcomes {
+  complete: Int = 0,
+  casualties: List<Casualties>,  // One for each cause.
+}
+
+// The pairs whose largest loss had one cause.
+pub data Casualties {
+  cut_short: Int = 0,
+  lost: Map<Text, List<Text>> = Map(),  // The names of those with nothing usable, by observation.
+}
+
+pub fn Casualties.lost_count(self) -> Int { @lost.map((_, pairs) => pairs.size).sum() }
+
+fn Outcomes.add(edit self, observation: Text, first: Text, second: Text, tally: Tally) {
   if tally.main_cause() is some(cause) {
     edit casualties = @casualties[Int(cause)]
     if tally.usable > 0 {
       casualties.cut_short += 1
     } else {
-      casualties.lost.get_or_insert(observation.name, []).push(pair_name(first, second))
+      casualties.lost.get_or_insert(observation, []).push(pair_name(first, second))
     }
   } else {
-    @complete_pairs += 1
+    @complete += 1
   }
 }

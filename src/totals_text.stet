@@ -3,7 +3,7 @@ import unicode { Align }
 import ./charges { Charge }
 import ./session { pair_name }
 import ./tally { Tally }
-import ./totals { Totals }
+import ./totals { Outcomes, Totals }
 import ./visit { Cause }
 
 pub fn describe(totals: Totals, charges: [Charge]) -> Text {
@@ -14,19 +14,19 @@ pub fn describe(totals: Totals, charges: [Charge]) -> Text {
     station_table(totals),
     cause_table(totals),
     fault_table(charges),
-    headline(totals),
+    headline(totals.outcomes, totals.total),
   ]
     .filter(part => not part.is_empty())
     .join("\n")
 }
 
-fn headline(totals: Totals) -> Text {
-  cut_short = totals.casualties.sum(casualties => casualties.cut_short)
-  lost = totals.casualties.sum(casualties => casualties.lost_count())
-  pairs = totals.complete_pairs + cut_short + lost
-  "Pairs: {pairs} scheduled, {totals.complete_pairs} complete, {cut_short} cut short, {lost} lost\n"
-    + "Seconds: {totals.total.scheduled} scheduled, {totals.total.usable} usable ({usable_share(totals.total)}), "
-    + "{totals.total.lost()} lost\n"
+fn headline(outcomes: Outcomes, total: Tally) -> Text {
+  cut_short = outcomes.casualties.sum(casualties => casualties.cut_short)
+  lost = outcomes.casualties.sum(casualties => casualties.lost_count())
+  pairs = outcomes.complete + cut_short + lost
+  "Pairs: {pairs} scheduled, {outcomes.complete} complete, {cut_short} cut short, {lost} lost\n"
+    + "Seconds: {total.scheduled} scheduled, {total.usable} usable ({usable_share(total)}), "
+    + "{total.lost()} lost\n"
 }
 
 // This rounds down, so that 100.0% means that nothing was lost.
@@ -55,7 +55,7 @@ fn late_arrivals(totals: Totals) -> Text {
 fn lost_pairs(totals: Totals) -> Text {
   var rows = List<List<Text>>()
   for cause in Cause.all {
-    for observation, pairs in totals.casualties[Int(cause)].lost {
+    for observation, pairs in totals.outcomes.casualties[Int(cause)].lost {
       rows.push([cause.label, observation, pairs.join(" ")])
     }
   }
@@ -76,9 +76,9 @@ fn pair_table(totals: Totals) -> Text {
 }
 
 fn station_table(totals: Totals) -> Text {
-  var losers = totals.lost_alone.map((station, tally) => (copy station, tally))
+  var losers = totals.by_station.alone.map((station, tally) => (copy station, tally))
   losers.sort_by(((station, _)) => station[..])
-  if totals.lost_by_both.lost() > 0 { losers.push(("both of a pair", totals.lost_by_both)) }
+  if totals.by_station.both.lost() > 0 { losers.push(("both of a pair", totals.by_station.both)) }
   rows = losers.map(((name, tally)) => List.filled(1, name) + loss_cells(totals, tally))
   headings: List<Text> = ["station"]
   number_section("Seconds that pairs lost, by station", headings + loss_headings(totals), rows)
@@ -87,7 +87,7 @@ fn station_table(totals: Totals) -> Text {
 fn cause_table(totals: Totals) -> Text {
   var rows = List<List<Text>>()
   for cause in costly_causes(totals) {
-    casualties = totals.casualties[Int(cause)]
+    casualties = totals.outcomes.casualties[Int(cause)]
     rows.push([
       cause.label,
       "{totals.total.lost_to(cause)}",
