@@ -1,4 +1,4 @@
-import ./samples { log_of, part_at }
+import ./shorthand { log_of, part_at }
 import ./session { Session }
 
 // The charges for a minute that Ho and Ht share, if they log these entries.

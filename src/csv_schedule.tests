@@ -1,4 +1,4 @@
-import ./samples { part_at }
+import ./shorthand { part_at }
 import ./schedule { Observation, header, mistake_in, mistake_in_file, mistake_in_seconds, read }
 import ./seconds { Span }
 

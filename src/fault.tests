@@ -1,4 +1,4 @@
-import ./samples { log_of }
+import ./shorthand { log_of }
 import ./station_log
 
 // Draws the first eight seconds, each as the name of its fault.

@@ -1,4 +1,4 @@
-import ./samples { log_of }
+import ./shorthand { log_of }
 import ./seconds { latest }
 
 // Draws the first twelve seconds, with a dot for each one of a brief halt.

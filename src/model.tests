@@ -1,6 +1,10 @@
 // A slow model of README.md's rules, which works out each second on its own and calls nothing of
 // the program's. Its times are ticks of half a second.
 
+// The only faults that the model knows. It finds a fault's lines by their word alone, so no source
+// may have one of these names.
+pub const fault_names: List<Text> = ["x", "y"]
+
 pub data Line { tick: Int, verb: Text, word: Text }
 
 // `parts` has each station's two numbers, which count from the scan's start.
@@ -52,7 +56,7 @@ fn look(log: [Line], second: Int) -> Look {
     is_tracking: moves.all(line => line.verb == "track" and line.word == target),
     is_recording: in_force(log, second, line => line.verb == "record")
       .all(line => line.word == "on"),
-    has_fault: ["x", "y"].any(fault => {
+    has_fault: fault_names.any(fault => {
       in_force(log, second, line => line.word == fault).any(line => line.verb == "fault")
     }),
   }

@@ -1,7 +1,7 @@
 // The report that the model expects, with single spaces between words. It counts one second at a
 // time.
 import ./model { Dish, Line, Scan }
-import ./sessions { clock }
+import ./made_up { clock }
 
 const order: List<Text> = [
   "no log", "fault", "idle", "off source", "carried over", "late", "not recording",

@@ -1,4 +1,4 @@
-import ./samples { part_at }
+import ./shorthand { part_at }
 
 pub const header = "observation,source,start,seconds,stations\n"
 

@@ -1,15 +1,15 @@
 import ./model
-import ./samples { log_of, part_at }
+import ./shorthand { log_of, part_at }
 import ./schedule
-import ./sessions
+import ./made_up
 import ./station_log
 
 // Compares the cause of each station's every second with the model's, and returns those causes.
-fn compare_with_model(seed: u64) -> Set<Text> {
-  sessions.MadeUp { rows, scans, logs, .. } = sessions.make(seed)
-  plan = schedule.read(sessions.schedule_file(rows))
+fn expect_causes_of_model(seed: u64) -> Set<Text> {
+  made_up.MadeUp { rows, scans, logs, .. } = made_up.make(seed)
+  plan = schedule.read(made_up.schedule_file(rows))
   states =
-    logs.map((name, log) => (copy name, station_log.read(sessions.log_file(name, log)).states))
+    logs.map((name, log) => (copy name, station_log.read(made_up.log_file(name, log)).states))
   var session = Session.new(plan.stations, Map.of_pairs(states)), seen = Set<Text>()
   for index, observation in plan.observations {
     for position, visit in session.rebuild(observation).visits {
@@ -25,33 +25,13 @@ fn compare_with_model(seed: u64) -> Set<Text> {
 }
 
 test "each second has the cause that the model gives it" (seed: u64) {
-  _ = compare_with_model(seed)
+  _ = expect_causes_of_model(seed)
 }
 
 test "the made-up sessions have usable seconds and every cause" {
   var seen = Set<Text>()
-  for seed in 0..1000 { seen.add_all(compare_with_model(u64(seed))) }
+  for seed in 0..1000 { seen.add_all(expect_causes_of_model(u64(seed))) }
   expect seen.size == 8
-}
-
-test "the made-up sessions have six stations, missing logs and observations at once" {
-  made = List.filled_by(200, seed => sessions.make(u64(seed)))
-  expect made.any(one => one.scans.any(scan => scan.stations.size == 6))
-  expect made.any(one => one.missing.size >= 2)
-  expect made.any(one => one.scans is [a, b, ..] and a.from == b.from)
-  expect made.any(one => one.scans is [a, b, ..] and a.from < b.from < a.to)
-}
-
-test "they have a station with no partner, and one that moves on while the others carry on" {
-  made = List.filled_by(200, seed => sessions.make(u64(seed)))
-  expect made.flat_map(one => one.scans).any(scan => {
-    parts = scan.parts.values()
-    parts.any(own => parts.count(other => other.0 < own.1 and own.0 < other.1) == 1)
-  })
-
-  expect made.any(one => {
-    one.scans is [a, b, ..] and b.from < a.to and a.stations.any(name => b.stations.has(name))
-  })
 }
 
 test "a pair has the seconds that its parts share, and parts that only touch aren't a pair" {

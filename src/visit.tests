@@ -1,4 +1,4 @@
-import ./samples { log_of, assignment_of }
+import ./shorthand { log_of, assignment_of }
 import ./tally { Tally }
 
 table symbol(cause: Cause) -> Str {

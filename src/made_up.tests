@@ -1,6 +1,6 @@
 // Makes up small sessions, in which dishes roughly follow the schedule and much goes wrong.
 import random { Rng }
-import ./model { Line, Scan }
+import ./model { Line, Scan, fault_names }
 
 const stations: List<Text> = ["Ho", "Ht", "Kk", "Ny", "Wz", "Yg"]
 const sources: List<Text> = ["A", "B", "C"]
@@ -37,7 +37,7 @@ pub fn make_faulty(seed: u64) -> MadeUp {
     var lines = copy made.logs[station]
     for _ in 0..rng.below(9) {
       tick = 2 * made.scans[rng.below(made.scans.size)].from - 2 + rng.below(12)
-      word: Text = if rng.below(2) == 0 { "x" } else { "y" }
+      word = fault_names[rng.below(fault_names.size)]
       lines.push(Line { tick, verb: "fault", word })
       if rng.below(8) > 0 {
         lines.push(Line { tick: tick + rng.below(9), verb: "clear", word })
@@ -134,7 +134,7 @@ fn as_log(lines: [Line]) -> List<Line> {
 
 fn make_trouble(edit rng: Rng, tick: Int) -> List<Line> {
   later = tick + rng.below(6)
-  fault: Text = if rng.below(2) == 0 { "x" } else { "y" }
+  fault = fault_names[rng.below(fault_names.size)]
   match rng.below(5) {
     0 => [
       Line { tick, verb: "fault", word: fault },
@@ -214,4 +214,24 @@ pub fn log_file(station: Str, log: [Line]) -> Text {
   }
 
   text
+}
+
+test "the made-up sessions have six stations, missing logs and observations at once" {
+  made = List.filled_by(200, seed => make(u64(seed)))
+  expect made.any(one => one.scans.any(scan => scan.stations.size == 6))
+  expect made.any(one => one.missing.size >= 2)
+  expect made.any(one => one.scans is [a, b, ..] and a.from == b.from)
+  expect made.any(one => one.scans is [a, b, ..] and a.from < b.from < a.to)
+}
+
+test "the made-up sessions have a station with no partner, and one that moves on before the rest" {
+  made = List.filled_by(200, seed => make(u64(seed)))
+  expect made.flat_map(one => one.scans).any(scan => {
+    parts = scan.parts.values()
+    parts.any(own => parts.count(other => other.0 < own.1 and own.0 < other.1) == 1)
+  })
+
+  expect made.any(one => {
+    one.scans is [a, b, ..] and b.from < a.to and a.stations.any(name => b.stations.has(name))
+  })
 }
