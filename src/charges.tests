@@ -1,9 +1,9 @@
-import ./shorthand { log_of, part_at }
+import ./shorthand { part_at, read_log }
 import ./session { Session }
 
 // The charges for a minute that Ho and Ht share, if they log these entries.
 fn charged(at_ho: Str, at_ht: Str) -> List<Text> {
-  logs = [log_of("Ho", "-9 note; {at_ho}; 99 note"), log_of("Ht", "-9 note; {at_ht}; 99 note")]
+  logs = [read_log("-9 note; {at_ho}; 99 note", "Ho"), read_log("-9 note; {at_ht}; 99 note", "Ht")]
   observation = Observation {
     name: "a",
     source: "A",

@@ -1,9 +1,9 @@
-import ./shorthand { log_of }
+import ./shorthand { read_log }
 import ./station_log
 
 // Draws the first eight seconds, each as the name of its fault.
 fn picture(entries: Str) -> Text {
-  faults = log_of("Ht", entries).faults
+  faults = read_log(entries).faults
   List.filled_by(8, second => "{faults.at(second)?.name else "."}").join("")
 }
 

@@ -1,9 +1,9 @@
-import ./shorthand { log_of }
+import ./shorthand { read_log }
 import ./seconds { latest }
 
 // Draws the first twelve seconds, with a dot for each one of a brief halt.
 fn picture(entries: Str) -> Text {
-  states = log_of("Ht", entries).states
+  states = read_log(entries).states
   List.filled_by(12, second => if is_brief(states, second) { "." } else { "-" }).join("")
 }
 
@@ -26,7 +26,7 @@ test "time with no log is no part of a halt" {
 
 test "a halt can be at either end of time" {
   states =
-    log_of("Ht", "{earliest} idle; {earliest + 2} turn A; {latest - 2} idle; {latest} note").states
+    read_log("{earliest} idle; {earliest + 2} turn A; {latest - 2} idle; {latest} note").states
   expect stand_in(states, earliest + 1) == earliest
   expect stand_in(states, latest - 1) == latest - 3
 }

@@ -1,12 +1,11 @@
-import ./shorthand { part_at }
+import ./shorthand { mistake_from, part_at }
 
 pub const header = "observation,source,start,seconds,stations\n"
 
 pub fn mistake_in(rows: Str) -> Text { mistake_in_file(header + rows) }
 
 pub fn mistake_in_file(text: Str) -> Text {
-  _ = read(text) catch e { return "{e.line}: {e.message}" }
-  "none"
+  mistake_from(() => { _ = read(text) })
 }
 
 test "rows and stations are put in order" {

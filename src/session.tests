@@ -1,5 +1,5 @@
 import ./model
-import ./shorthand { log_of, part_at }
+import ./shorthand { part_at, read_log }
 import ./schedule
 import ./made_up
 import ./station_log
@@ -36,7 +36,7 @@ test "the made-up sessions have usable seconds and every cause" {
 
 test "a pair has the seconds that its parts share, and parts that only touch aren't a pair" {
   parts: List<Part> = [part_at("Ho", 0, 30), part_at("Ht", 10, 60), part_at("Yg", 30, 70)]
-  states = log_of("Ht", "0 record on; 0 track A; 55 idle; 99 note").states
+  states = read_log("0 record on; 0 track A; 55 idle; 99 note").states
   var session =
     Session.new(["Ho", "Ht", "Yg"], Map.of(parts, part => (copy part.station, copy states)))
   observation = Observation { name: "a", source: "A", span: Span { from: 0, to: 70 }, parts }

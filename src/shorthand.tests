@@ -1,19 +1,33 @@
-// Short ways to write the inputs of a test.
+// Short ways to write a test's inputs, and the mistake that it expects.
+import ./input { Mistake }
 import ./schedule { Assignment, Part }
 import ./seconds { Span, timestamp }
 import ./station_log { StationLog }
 
-// Reads a log whose times are seconds since 1970, as in "0 turn A; 5.5 track A".
-pub fn log_of(station: Str, entries: Str) -> StationLog {
-  var text = "station {station}\n"
-  for entry in entries.split(';') {
-    (at, some(event)) = entry.trim().cut(' ') else panic("an entry has a time and an event")
-    (second, fraction) = at.cut('.')
-    stamp = timestamp(second.to_int() else panic("a time is a number"))
-    text.add("{stamp.trim_suffix("Z")}.{fraction else "0"}Z {event}\n")
-  }
+// A line of a log, from an entry whose time is in seconds since 1970, as in "5.5 track A".
+pub fn log_line(entry: Str) -> Text {
+  (at, event) = entry.trim().cut(' ')
+  (second, fraction) = at.cut('.')
+  var stamp = timestamp(second.to_int() else panic("a time is a number"))
+  if fraction is some(digits) { stamp = stamp.replace("Z", ".{digits}Z") }
+  "{stamp} {event else ""}\n"
+}
 
-  station_log.read(text)
+// A log's text, from entries like log_line's with `;` between them, as in "0 turn A; 5.5 track A".
+pub fn text_of_log(entries: Str, station: Str = "Ht") -> Text {
+  lines = entries.split(';').filter(entry => not entry.is_blank()).map(entry => log_line(entry))
+  "station {station}\n{lines.join("")}"
+}
+
+// The same log, as the program reads it.
+pub fn read_log(entries: Str, station: Str = "Ht") -> StationLog {
+  station_log.read(text_of_log(entries, station))
+}
+
+// The mistake that `read` fails with, as "line: message", or else "none".
+pub fn mistake_from(read: fn() fails Mistake) -> Text {
+  read() catch e { return "{e.line}: {e.message}" }
+  "none"
 }
 
 // A station's part of an observation that's named after its source.

@@ -1,19 +1,9 @@
 import ./input { Mistake, read_instant }
-
-// Each line starts with its seconds within the first minute of 1970, as in "05.5 idle".
-fn log_of(lines: [Str]) -> Text {
-  "station Ht\n"
-    + lines
-      .map(line => {
-        (stamp, event) = line.cut(' ')
-        "1970-01-01T00:00:{stamp}Z {event else ""}\n"
-      })
-      .join("")
-}
+import ./shorthand { log_line, mistake_from, read_log, text_of_log }
 
 // Draws the first eight seconds. A dish that's recording A without a fault is a #.
-fn picture(lines: [Str]) -> Text {
-  states = read(log_of(lines)).states
+fn picture(entries: Str) -> Text {
+  states = read_log(entries).states
   List.filled_by(8, second => symbol(states.at(second))).join("")
 }
 
@@ -28,63 +18,51 @@ fn symbol(state: State) -> Str {
 }
 
 fn mistake_in(text: Str) -> Text {
-  _ = read(text) catch e { return "{e.line}: {e.message}" }
-  "none"
+  mistake_from(() => { _ = read(text) })
 }
 
 test "a log covers the time from its first entry to its last" {
-  expect picture(["01 note", "02 turn A", "03 track A", "04 record on", "06 note bye"])
-    == "?.>-##??"
-  expect picture(["00.5 track A", "00.5 record on", "06.9 note"]) == "?#####??"
-  expect picture(["03 track A"]) == "????????"
-  expect picture([]) == "????????"
+  expect picture("1 note; 2 turn A; 3 track A; 4 record on; 6 note bye") == "?.>-##??"
+  expect picture("0.5 track A; 0.5 record on; 6.9 note") == "?#####??"
+  expect picture("3 track A") == "????????"
+  expect picture("") == "????????"
 }
 
 test "a second counts only if all of it was good" {
-  expect picture(["00 turn A", "00 record on", "01.2 track A", "05.8 record off", "08 note"])
-    == ">>###---"
-  expect picture(["00 track A", "00 record on", "03.5 track B", "05 track A", "08 note"])
-    == "###>o###"
+  expect picture("0 turn A; 0 record on; 1.2 track A; 5.8 record off; 8 note") == ">>###---"
+  expect picture("0 track A; 0 record on; 3.5 track B; 5 track A; 8 note") == "###>o###"
 }
 
 test "an interruption spoils its second, however short it is" {
-  on = ["00 record on", "00 track A"]
-  expect picture(on + ["03 fault x", "03 clear x", "08 note"]) == "###!####"
-  expect picture(on + ["03 record off", "03 record on", "08 note"]) == "###-####"
-  expect picture(on + ["03.1 idle", "03.2 track A", "08 note"]) == "###.####"
-  expect picture(on + ["03 track A", "04.5 record on", "08 note"]) == "########"
+  on = "0 record on; 0 track A"
+  expect picture("{on}; 3 fault x; 3 clear x; 8 note") == "###!####"
+  expect picture("{on}; 3 record off; 3 record on; 8 note") == "###-####"
+  expect picture("{on}; 3.1 idle; 3.2 track A; 8 note") == "###.####"
+  expect picture("{on}; 3 track A; 4.5 record on; 8 note") == "########"
 }
 
 test "a dish has a fault until every one of them is cleared" {
-  expect picture([
-    "00 note",
-    "01 fault x too warm",
-    "02 fault y",
-    "02 fault x",
-    "03 clear x",
-    "05 clear y",
-    "08 note",
-  ]) == ".!!!!..."
+  expect picture("0 note; 1 fault x too warm; 2 fault y; 2 fault x; 3 clear x; 5 clear y; 8 note")
+    == ".!!!!..."
 }
 
 test "a fault that's logged again with a comma is the same fault" {
-  expect picture(["00 note", "01 fault wind", "02 fault wind, gusting", "04 clear wind", "08 note"])
-    == ".!!!...."
+  expect picture("0 note; 1 fault wind; 2 fault wind, gusting; 4 clear wind; 8 note") == ".!!!...."
 }
 
 test "a fault's name has to be more than punctuation" {
-  entry = "01 {each("fault", "clear")} {each(",", ";", ":", ".", ".,:;")} wind"
-  expect mistake_in(log_of([entry])) == "2: the fault has no name"
+  entry = "1 {each("fault", "clear")} {each(",", ";", ":", ".", ".,:;")} wind"
+  expect mistake_in("station Ht\n" + log_line(entry)) == "2: the fault has no name"
 }
 
 test "the rest of a fault's name is compared exactly" {
   name = each("Wind", "wind!", "wind-", "wind…", ".wind", "wi.nd", "wind,gusting")
-  expect mistake_in(log_of(["01 fault wind", "02 clear {name}."]))
+  expect mistake_in(text_of_log("1 fault wind; 2 clear {name}."))
     == "3: there's no open fault {name} to clear"
 }
 
 test "a source or a station keeps its punctuation" {
-  expect picture(["00 record on", "00 track A.", "04 track A", "08 note"]) == "oooo####"
+  expect picture("0 record on; 0 track A.; 4 track A; 8 note") == "oooo####"
   expect read("station Ht.").station == "Ht."
 }
 
@@ -98,28 +76,28 @@ test "each mistake is refused, with its line" {
   expect mistake_in("\n1970-01-01T00:00:00Z idle").starts_with("2: a log has to begin")
   expect mistake_in("station Ht\nstation Wz")
     == "2: 'station' isn't a time like 2027-01-05T17:00:00Z"
-  expect mistake_in(log_of(["01.5 idle", "01.4 idle"]))
+  expect mistake_in(text_of_log("1.5 idle; 1.4 idle"))
     == "3: the time is earlier than that of line 2"
-  expect mistake_in(log_of(["01 fault x", "02 clear y"])) == "3: there's no open fault y to clear"
+  expect mistake_in(text_of_log("1 fault x; 2 clear y")) == "3: there's no open fault y to clear"
   event = each("", "track", "track 3C 84", "record", "fault", "Idle")
-  expect mistake_in(log_of(["01 {event}"])).starts_with("2: expected turn SOURCE")
+  expect mistake_in(text_of_log("1 {event}")).starts_with("2: expected turn SOURCE")
 }
 
 // Otherwise the dish would seem to be turning then, and so to have a delay to pass on.
 test "nothing is known of a second that the log begins partway through" {
-  expect read(log_of(["00.5 track A", "08 note"])).states.at(0) == dish.unlogged
+  expect read_log("0.5 track A; 8 note").states.at(0) == dish.unlogged
 }
 
 test "an entry can't hide behind an odd line break" {
   stamp = "1970-01-01T00:00:01Z"
   before: Text = each("# hello", "{stamp} note", "{stamp} fault x", "{stamp} clear x done")
   line_break = each("\r", "\u{b}", "\u{c}", "\u{85}", "\u{2028}", "\u{2029}")
-  expect mistake_in(log_of(["00 fault x"]) + "{before}{line_break}{stamp} fault y\n")
+  expect mistake_in(text_of_log("0 fault x") + "{before}{line_break}{stamp} fault y\n")
     == "3: the line has a break in it that isn't LF or CR LF"
 }
 
 test "a stray CR at either end of a line hides nothing, and is let through" {
-  plain = log_of(["00 note", "01 fault x", "08 note"])
+  plain = text_of_log("0 note; 1 fault x; 8 note")
   expect read(plain.replace("\n", each("\r\r\n", "\n\r"))).states == read(plain).states
 }
 
@@ -155,12 +133,12 @@ test "a time that has no zone, doesn't exist or is out of range isn't guessed at
 test "a word too many, or an unknown one, isn't passed over" {
   expect mistake_in("station Ht Wz").starts_with("1: a log has to begin")
   start = each("", "turn A", "track A", "idle", "record", "record on", "record off")
-  expect mistake_in(log_of(["01 {start} failed"])).starts_with("2: expected turn SOURCE")
+  expect mistake_in(text_of_log("1 {start} failed")).starts_with("2: expected turn SOURCE")
 }
 
 test "a second that counts as idle still shows where the dish aimed" {
-  lines = ["00 track A", "03.1 turn X", "03.2 idle", "03.3 turn Y", "03.4 turn B", "08 note"]
-  state = read(log_of(lines)).states.at(3)
+  entries = "0 track A; 3.1 turn X; 3.2 idle; 3.3 turn Y; 3.4 turn B; 8 note"
+  state = read_log(entries).states.at(3)
   expect state.pointing is :idle
   expect state.also_aimed_at == ["A", "X", "Y", "B"]
 }
@@ -185,7 +163,7 @@ const sample_stamps: List<Text> = [
 ]
 
 test "an entry that's cut anywhere, with any other written after it, is refused at its line" {
-  before = log_of(["00 fault x"])
+  before = text_of_log("0 fault x")
   torn = "1970-01-01T00:00:01Z {each(sample_events)} "
   next = "{each(sample_stamps)}{each(" ", "\t ")}{each(sample_events)}\n"
   expect mistake_in(before + next) == "none"
@@ -207,12 +185,11 @@ test "other times are allowed in an entry's free words" {
     "at 1970-01-01T00:00:02 turn A",
     "at 1970-01-01 00:00:02Z turn A",
   )
-  expect picture(["00 fault x", "01 {event} {words}", "08 note"])
-    == picture(["00 fault x", "01 {event}", "08 note"])
+  expect picture("0 fault x; 1 {event} {words}; 8 note") == picture("0 fault x; 1 {event}; 8 note")
 }
 
 test "an entry can be commented out, even a torn one" {
   comment = each("#", " # ", "# 1970-01-01T00:00:01Z note rebo") + "1970-01-01T00:00:02Z fault x"
-  plain = log_of(["00 note", "08 note"])
+  plain = text_of_log("0 note; 8 note")
   expect read(plain + comment).states == read(plain).states
 }

@@ -1,5 +1,6 @@
 import ./schedule
 import ./seconds { timestamp }
+import ./shorthand { mistake_from }
 
 // Its statements are on lines 3 to 8.
 const good_scan = """
@@ -17,8 +18,7 @@ fn observations_in(block: Str) -> List<schedule.Observation> {
 }
 
 fn mistake_in(block: Str) -> Text {
-  _ = observations_in(block) catch e { return "{e.line}: {e.message}" }
-  "none"
+  mistake_from(() => { _ = observations_in(block) })
 }
 
 fn mistake_with(old_text: Str, new_text: Str) -> Text {

@@ -1,4 +1,4 @@
-import ./shorthand { log_of, assignment_of }
+import ./shorthand { assignment_of, read_log }
 import ./tally { Tally }
 
 table symbol(cause: Cause) -> Str {
@@ -13,7 +13,7 @@ table symbol(cause: Cause) -> Str {
 
 // Draws each second of observations of `sources`, which are at 10 to 16, 20 to 26 and so on.
 fn picture(sources: Str, entries: Str) -> Text {
-  var follower = Follower.new(log_of("Ht", entries).states), parts = List<Text>()
+  var follower = Follower.new(read_log(entries).states), parts = List<Text>()
   for index, source in sources.words().list() {
     from = 10 * (index + 1)
     visit = follower.attend(assignment_of(source, from, from + 6))
@@ -93,7 +93,7 @@ test "a delay that a fault hides still carries over" {
 
 test "a chain of delays is traced to where it began" {
   entries = "0 turn A; 13 track A; 19 turn B; 23 track B; 28 turn C; 32 track C; 36 turn D; 99 note"
-  var follower = Follower.new(log_of("Ht", entries).states)
+  var follower = Follower.new(read_log(entries).states)
   expect follower.attend(assignment_of("A", 10, 16)).carry_over is none
   expect follower.attend(assignment_of("B", 20, 26)).carry_over
     == CarryOver { seconds: 3, from: "a", began_at: "a" }
@@ -104,7 +104,7 @@ test "a chain of delays is traced to where it began" {
 
 // Returns the seconds that are called late, and carried over, in each observation.
 fn delays(observations: [(Str, Int, Int)], entries: Str) -> List<(Int, Int)> {
-  var follower = Follower.new(log_of("Ht", entries).states), found = List<(Int, Int)>()
+  var follower = Follower.new(read_log(entries).states), found = List<(Int, Int)>()
   for (source, from, to) in observations {
     assignment = assignment_of(source, from, to)
     tally = Tally.of(follower.attend(assignment).causes, assignment.span)
