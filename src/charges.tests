@@ -18,7 +18,7 @@ fn charged(at_ho: Str, at_ht: Str) -> List<Text> {
   charges.ranked().map(row => "{row.culprit.station} {row.culprit.fault} {row.seconds}")
 }
 
-test "one stretch is divided among the faults that followed each other in it" {
+test "a stretch of lost seconds is divided among the faults that followed each other in it" {
   expect charged("10 fault x; 15 clear x; 15 fault y; 30 clear y; 30 fault x; 31 clear x", "0 note")
     == ["Ho y 15", "Ho x 6"]
 }
@@ -29,7 +29,7 @@ test "a second with two faults at one station is charged once" {
   expect charged("0 note", "10 fault y; 20 fault x; 25 clear x; 30 clear y") == ["Ht y 20"]
 }
 
-test "so is one with a fault at both, to the one that was opened first" {
+test "a second with a fault at both stations is charged once, to the one that was opened first" {
   expect charged("10 fault x; 30 clear x", "20 fault x; 35 clear x") == ["Ho x 20", "Ht x 5"]
   expect charged("20 fault x; 35 clear x", "10 fault x; 30 clear x") == ["Ht x 20", "Ho x 5"]
   expect charged("10.6 fault x; 30 clear x", "10.5 fault y; 30 clear y") == ["Ht y 20"]

@@ -60,7 +60,7 @@ const line_breaks: List<Text> = [
   "\u{2029}",
 ]
 
-test "nor do they in any column, whatever else is wrong with the row or the break before it" {
+test "stray quotes in any column hide no row, even a damaged one after an odd line break" {
   var rows =
     with_cells(5, ["note", "", ""]).lines().map(line => line.split(',').map(cell => copy cell))
   opens = each(0..2)
@@ -96,7 +96,7 @@ test "two columns of notes may have one heading" {
   expect mistake_in_file(text) == "none"
 }
 
-test "other columns change nothing, whatever their headings" {
+test "columns that aren't read change nothing, whatever their headings" {
   headings = ["note", " Note", "", " ", "starts"]
   added = "{each(headings)},{each(headings)}"
   position = each(0..=5)

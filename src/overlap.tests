@@ -26,7 +26,7 @@ test "two dishes that recorded at different times have nothing usable" {
   expect (overlap.tally.usable, overlap.tally.lost()) == (0, 60)
 }
 
-test "it doesn't matter which station comes first" (a: Cause?, b: Cause?) {
+test "a pair's tally is the same whichever station comes first" (a: Cause?, b: Cause?) {
   span = Span { from: 0, to: 1 }
   expect find(causes([(0, a)]), causes([(0, b)]), span).tally
     == find(causes([(0, b)]), causes([(0, a)]), span).tally

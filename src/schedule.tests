@@ -37,7 +37,7 @@ test "observations may overlap only if they share no station" {
   expect mistake_in(first + "b,Y,2027-01-05T16:00:00Z,3601,Ho Wz") == "2: Wz is still in b then"
 }
 
-test "each mistake is refused, with its line" {
+test "each mistake in a schedule is refused, with its line" {
   start = "2027-01-05T17:00:00Z"
   expect read("") fails Mistake { line: 1, .. }
   expect read("\n\nobservation,source\n") fails Mistake { line: 3, .. }

@@ -55,7 +55,7 @@ test "a fault's name has to be more than punctuation" {
   expect mistake_in("station Ht\n" + log_line(entry)) == "2: the fault has no name"
 }
 
-test "the rest of a fault's name is compared exactly" {
+test "a fault's name is compared exactly, apart from the punctuation at its end" {
   name = each("Wind", "wind!", "wind-", "wind…", ".wind", "wi.nd", "wind,gusting")
   expect mistake_in(text_of_log("1 fault wind; 2 clear {name}."))
     == "3: there's no open fault {name} to clear"
@@ -71,7 +71,7 @@ test "comments, blank lines, tabs and Windows line endings are read" {
   expect read(text).station == "Ho"
 }
 
-test "each mistake is refused, with its line" {
+test "each mistake in a log is refused, with its line" {
   expect mistake_in("") == "1: a log has to begin with a line like 'station Ht'"
   expect mistake_in("\n1970-01-01T00:00:00Z idle").starts_with("2: a log has to begin")
   expect mistake_in("station Ht\nstation Wz")
@@ -172,7 +172,7 @@ test "an entry that's cut anywhere, with any other written after it, is refused 
   }
 }
 
-test "other times are allowed in an entry's free words" {
+test "an entry's free words may have a time that begins no other entry" {
   stamp = "1970-01-01T00:00:02Z"
   event = each("note", "fault x", "clear x")
   words: Text = each(

@@ -32,7 +32,7 @@ test "a scan is the observation that a CSV row is, however it's spaced" {
   expect observations_in(block.replace(";\n", "{space};{space}")) == schedule.read(row).observations
 }
 
-test "further fields, modes, intents and transfers are ignored" {
+test "a station's further fields, and a scan's modes, intents and transfers, are ignored" {
   more =
     "40 sec : 0 ft : : &n; mode = SX; mode = S; intent = : A : True; data_transfer = Ht : in2net;"
   expect observations_in(good_scan.replace("40 sec;", more)) == observations_in(good_scan)
@@ -55,7 +55,7 @@ test "a start on a leap second is read as the second after it" {
   expect timestamp(read_start("2016y366d23h59m60s", 1)) == "2017-01-01T00:00:00Z"
 }
 
-test "any other start is refused" {
+test "a start that isn't a time like 2027y005d17h00m00s is refused" {
   start = each(
     "",
     "27y005d17h00m00s",
@@ -96,7 +96,7 @@ test "an unknown statement is refused, in a scan or outside one" {
   expect mistake_in("{good_scan}{statement};") == "9: expected 'scan NAME;'"
 }
 
-test "so is one of a scan's, outside a scan" {
+test "a statement that belongs in a scan is refused outside one" {
   statement = each("endscan", "mode = SX", "source = X")
   expect mistake_in("{statement};\n{good_scan}") == "3: expected 'scan NAME;'"
 }
@@ -184,7 +184,7 @@ test "ignored text can't have station as a word" {
     == "7: the statement runs on into 'station', so a ';' may be missing"
 }
 
-test "it may be part of a word there, or in a comment" {
+test "ignored text may have station as part of a word, or in a comment" {
   text = each(
     "two_station",
     "stations",

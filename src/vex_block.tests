@@ -10,7 +10,7 @@ test "a schedule is VEX if its first word is VEX_rev" {
   )
 }
 
-test "no other schedule is" {
+test "a schedule that begins with anything but the word VEX_rev isn't VEX" {
   expect not is_vex(
     each("", "vex_rev = 1.5;", "* note\nVEX_rev = 1.5;", "VEX_revision,source", "VEX_rev,source")
   )
@@ -37,14 +37,14 @@ test "only the $SCHED block is read" {
   expect statements_in("{other}$SCHED;\na;\n* $FREQ;\nb = $c;\n{other}") == ["5: a", "7: b = $c"]
 }
 
-test "a scan outside the block is refused at its line, however it's spaced" {
+test "a scan outside the $SCHED block is refused at its line, however it's spaced" {
   space = each(" ", "\t ", "\u{a0}")
   scan = each("", ";", "a = 1;", "$SHED;") + each("scan 2;", " scan 2 ; b * c").replace(" ", space)
   expect statements_in("$FREQ;\n{scan}\n$SCHED;\na;") fails Mistake { line: 2, .. }
   expect statements_in("$SCHED;\na;\n$FREQ;\n{scan}\n{scan}") fails Mistake { line: 4, .. }
 }
 
-test "other talk of scans is ignored there" {
+test "text outside the $SCHED block that only mentions a scan is ignored" {
   text = each(
     "* scan 2;",
     "a; * dropped; scan 2;",
@@ -62,7 +62,7 @@ test "other talk of scans is ignored there" {
   expect statements_in("{text}\n$SCHED;\na;\n$EXPER;\n{text}") == ["3: a"]
 }
 
-test "a missing or second block is refused" {
+test "a missing or second $SCHED block is refused" {
   expect statements_in("VEX_rev = 1.5; $SCHED;\na;") fails Mistake {
     line: 1,
     message: "the schedule has no $SCHED block",
@@ -85,7 +85,7 @@ test "an unfinished statement is refused, even the heading" {
   }
 }
 
-test "no other line break hides a statement in a comment" {
+test "an odd line break hides no statement in a comment" {
   expect statements_in("$SCHED;\n* note{each("\r", "\u{c}", "\u{2028}")}a;") fails Mistake {
     line: 2,
     ..,

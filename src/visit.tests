@@ -242,7 +242,7 @@ test "the second before a brief halt stands in for an observation's last" {
   expect picture("A B C", "{start}; 13 track A; {halts}") == "LLL### CCCL.. LLLLLL"
 }
 
-test "only a longer halt gets a dish past its earlier sources" {
+test "a long halt gets a dish past its earlier sources, and a brief one doesn't" {
   start = "0 record on; 0 track A; 24 idle"
   expect picture("A B C", "{start}; 29 track A; 99 note") == "###### LLLL.. LLLLLL"
   expect picture("A B C", "{start}; 30 track A; 99 note") == "###### LLLL.. oooooo"
