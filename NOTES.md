@@ -87,7 +87,6 @@ These add to those in SPEC.md and README.md.
   to its next source in such a second has ended its stay and its count of lateness.
 
 ### Totals and faults
-- Shares are rounded down, so 100.0% means that nothing was lost.
 - If two causes cost a pair equally, it's counted under the one that's first in README.md's table.
 - Which fault was opened first goes by the logs' times, with their fractions. Logging an open fault again
   doesn't make it newer, but opening it after a `clear` does. A tie goes to the earlier line of one log,
